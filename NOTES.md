@@ -1,0 +1,14 @@
+# Notes
+
+## Open questions
+- **Does a path clear a height that an obstacle exactly reaches?** We say no, which is the safer answer. So no path clears a height of 0.
+- **Should a question about a path that nobody has reported on be refused?** The spec gives zero for a stretch with no obstacle, so we answer it. But then a misspelled name looks like a clear path. To make that rarer, names ignore case.
+- **Who may report?** The spec has no sign-in, so anyone who can reach the port may. Since heights never fall, a mistaken report, such as 185 for 18.5, can't be taken back.
+
+## Rules that must always hold
+1. A stored height only ever rises. A lower or repeated report leaves it as it was, and no report touches another spot or another path.
+2. The tallest obstacle over a stretch is the greatest stored height at any spot inside it, or zero if it has none.
+3. A path is never called clear of a height that one of its obstacles reaches.
+4. Every answer reflects each report that was acknowledged before the question arrived, however many crews report at once.
+5. An acknowledged report is never lost, even in a crash or a power failure.
+6. Resending an acknowledged report changes nothing.
