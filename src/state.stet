@@ -1,0 +1,33 @@
+// The survey that all connections share, saved as a log of reports.
+import error
+import server/state_machine
+import ./survey { Report, Survey }
+
+pub data Recorded {}
+
+// The report is no higher than what's stored, so there's nothing to save.
+pub data AlreadyKnown {}
+
+pub shared port Engine = state_machine.Machine<Survey, Report, Bool, Recorded, AlreadyKnown, Bool>
+
+// Keeps resent reports out of the log. The engine holds back this refusal until the report that
+// made it so is on disk, so it's as good as an acknowledgment.
+fn refuse_if_known(survey: Survey, report: Report) fails AlreadyKnown {
+  if report.height <= survey.height_at(report.path, report.spot) { fail AlreadyKnown {} }
+}
+
+// Loads the survey from `folder`, and keeps it for as long as `serve` runs.
+pub fn run(folder: Path, serve: concurrent fn() fails error.Error) {
+  state_machine.run(
+    Engine,
+    folder,
+    Survey.new,
+    execute: (survey, report) => {
+      survey.record(report)
+      Recorded {}
+    },
+    look_up: (_, query) => query,
+    serve: serve,
+    precheck: refuse_if_known,
+  )
+}

@@ -1,0 +1,14 @@
+// The names and measures that reports and questions are made of.
+
+// Exact to the millimeter.
+pub type Meters = Decimal(3)
+
+// A distance from a path's west end. The limit is far beyond any radio link.
+pub type Spot = Meters where 0 <= it <= 1_000_000
+
+pub type Height = Meters where 0 <= it <= 10_000
+
+const name_bytes = ascii_set("abcdefghijklmnopqrstuvwxyz0123456789-_.")
+
+// It has no capitals, so that each path has only one spelling.
+pub type PathName = Text where 1 <= it.size <= 64 and it.bytes.all(byte => name_bytes.has(byte))
