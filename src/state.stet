@@ -13,7 +13,7 @@ pub shared port Engine = state_machine.Machine<Survey, Report, Bool, Recorded, A
 // Keeps resent reports out of the log. The engine holds back this refusal until the report that
 // made it so is on disk, so it's as good as an acknowledgment.
 fn refuse_if_known(survey: Survey, report: Report) fails AlreadyKnown {
-  if report.height <= survey.height_at(report.path, report.spot) { fail AlreadyKnown {} }
+  if not survey.is_raised_by(report) { fail AlreadyKnown {} }
 }
 
 // Loads the survey from `folder`, and keeps it for as long as `serve` runs.

@@ -1,22 +1,28 @@
 // All that the crews have reported, on every path.
 import bytes { Bytes }
 import server/state_machine
-import ./units { Height, PathName, Spot }
+import ./profile { Profile }
+import ./units { Height, PathName, Spot, Stretch }
 
 pub data Report { path: PathName, spot: Spot, height: Height }
 pub Report is Bytes
 
-pub type Survey { heights: Map<(PathName, Spot), Height> = Map() }
+pub type Survey { paths: Map<PathName, Profile> = Map() }
 
 pub fn Survey.new() -> Survey { Survey {} }
 
-pub fn Survey.height_at(self, path: PathName, spot: Spot) -> Height {
-  @heights.get((path, spot)) else 0
+pub fn Survey.record(edit self, report: Report) {
+  edit profile = @paths.get_or_insert(report.path, Profile.new())
+  profile.raise(report.spot, report.height)
 }
 
-pub fn Survey.record(edit self, report: Report) {
-  height = max(@height_at(report.path, report.spot), report.height)
-  @heights[(report.path, report.spot)] = height
+pub fn Survey.tallest(self, path: PathName, stretch: Stretch) -> Height {
+  profile = @paths.get(path) else return 0
+  profile.tallest(stretch)
+}
+
+pub fn Survey.is_raised_by(self, report: Report) -> Bool {
+  report.height > @tallest(report.path, Stretch { from: report.spot, to: report.spot })
 }
 
 // A snapshot has one report for each spot, so it doesn't depend on how they're held in memory.
@@ -24,7 +30,9 @@ pub Survey is state_machine.InRows {
   Row = Report
 
   fn each_row(self, save: fn(take Report)) {
-    for (path, spot), height in @heights { save(Report { path, spot, height }) }
+    for path, profile in @paths {
+      profile.each_spot((spot, height) => save(Report { path, spot, height }))
+    }
   }
 
   fn restore(edit self, row: Report) { @record(row) }

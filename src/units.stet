@@ -3,8 +3,13 @@
 // Exact to the millimeter.
 pub type Meters = Decimal(3)
 
-// A distance from a path's west end. The limit is far beyond any radio link.
-pub type Spot = Meters where 0 <= it <= 1_000_000
+pub const max_spot: Meters = 1_000_000  // This is far beyond any radio link.
+
+// A distance from a path's west end.
+pub type Spot = Meters where 0 <= it <= max_spot
+
+// It includes both ends.
+pub data Stretch { from: Spot, to: Spot } where from <= to
 
 pub type Height = Meters where 0 <= it <= 10_000
 

@@ -1,0 +1,37 @@
+fn Tree.depth(self) -> Int {
+  :node(node) = self else return 0
+  1 + max(node.west.depth(), node.east.depth())
+}
+
+fn millimeters(count: Int) -> Spot { units.Meters.units(count) }
+
+// Compares the tree with a scan of the reports, for each stretch between two of `ends`.
+fn check_against_scan(reports: [(Spot, Height)], ends: [Spot]) {
+  var profile = Profile.new()
+  for (spot, height) in reports { profile.raise(spot, height) }
+
+  for from in ends {
+    for to in ends.filter(to => from <= to) {
+      inside = reports.filter(((spot, _)) => from <= spot <= to)
+      expect profile.tallest(Stretch { from, to }) == (inside.map(report => report.1).max() else 0)
+    }
+  }
+}
+
+test "the tallest is what a scan of the reports finds" (reports: List<(Spot, Height)>, end: Spot) {
+  check_against_scan(reports, reports.first_items(8).map(report => report.0) + [0, end, 1_000_000])
+}
+
+test "spots a millimeter apart are told apart" (reports: List<(u8, Height)>) {
+  start = each(0, 499_999_997, 999_999_993)  // the west end, the root's middle and the east end
+  check_against_scan(
+    reports.map(((offset, height)) => (millimeters(start + offset % 8), height)),
+    List.filled_by(8, offset => millimeters(start + offset)),
+  )
+}
+
+test "a crew that walks from one end doesn't make the tree deep" {
+  var profile = Profile.new()
+  for step in 0..10_000 { profile.raise(millimeters(step), 1) }
+  expect profile.root.depth() <= 31
+}
