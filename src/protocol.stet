@@ -1,31 +1,36 @@
-// The lines that clients send. README.md describes them.
-import ./survey { Report }
-import ./units { Height, Meters, PathName, Spot }
+// The lines that clients send, and the replies. README.md describes them.
+import ./survey { Answer, Question, Report }
+import ./units { Height, Meters, PathName, Spot, Stretch }
 
 pub const max_line_size = 1024
 
-pub type Request = report(Report)
+pub type Request = report(Report) | ask(Question)
 
 // Why a line isn't a request.
 pub table Mistake | reply: Str {
   unknown         | "ERR unknown command"
-  usage           | "ERR usage: REPORT path spot height"
+  report_usage    | "ERR usage: REPORT path spot height"
+  tallest_usage   | "ERR usage: TALLEST path from to"
+  clears_usage    | "ERR usage: CLEARS path height"
   path            | "ERR path: use 1 to 64 letters, digits, dashes, underscores or dots"
   spot            | "ERR spot: use meters from 0 to 1000000, with up to 3 decimals"
   height          | "ERR height: use meters from 0 to 10000, with up to 3 decimals"
+  stretch         | "ERR stretch: give the west end first"
 }
 
 pub fn parse(line: [u8]) -> Request fails Mistake {
   text = line.utf8_lossy().lower_ascii()
   match text.words().list() {
-    ["report", path, spot, height] => {
-      :report(Report {
-        path: parse_path(path),
-        spot: parse_spot(spot),
-        height: parse_height(height),
-      })
-    }
-    ["report", ..] => fail Mistake.usage
+    ["report", path, spot, height] => :report(Report {
+      path: parse_path(path),
+      spot: parse_spot(spot),
+      height: parse_height(height),
+    })
+    ["tallest", path, from, to] => :ask(:tallest(parse_path(path), parse_stretch(from, to)))
+    ["clears", path, height] => :ask(:clears(parse_path(path), parse_height(height)))
+    ["report", ..] => fail Mistake.report_usage
+    ["tallest", ..] => fail Mistake.tallest_usage
+    ["clears", ..] => fail Mistake.clears_usage
     else => fail Mistake.unknown
   }
 }
@@ -38,4 +43,20 @@ fn parse_spot(word: Str) -> Spot {
 
 fn parse_height(word: Str) -> Height {
   Height.of(Meters.read(word) else fail Mistake.height) else fail Mistake.height
+}
+
+// A backward stretch is refused, because answering 0 for it would make it look clear.
+fn parse_stretch(from_word: Str, to_word: Str) -> Stretch {
+  from = parse_spot(from_word)
+  to = parse_spot(to_word)
+  if from > to { fail Mistake.stretch }
+  Stretch { from, to }
+}
+
+pub fn format_answer(answer: Answer) -> Text {
+  match answer {
+    :tallest(height) => "HEIGHT {height.text().without_trailing_zeros()}"
+    :clears(true) => "YES"
+    :clears(false) => "NO"
+  }
 }

@@ -11,12 +11,25 @@ test "a report can be at either limit" {
 }
 
 test "a bad report is told what's wrong with it" {
-  expect parse(each("REPORT", "REPORT a 1", "REPORT a 1 2 m")) fails :usage
+  expect parse(each("REPORT", "REPORT a 1", "REPORT a 1 2 m")) fails :report_usage
   expect parse("REPORT {each("a/b", "é", "a".repeat(65))} 1 2") fails :path
   expect parse("REPORT a {each("-1", "1000000.001", "0.0001", "1e99", "west")} 2") fails :spot
   expect parse("REPORT a 1 {each("-0.001", "10000.001", "18,5", "18.5m", "nan")}") fails :height
 }
 
-test "any bytes are either read or refused" (start: Bool, rest: List<u8>) {
-  _ = parse(concat([if start { "REPORT " } else { "" }, rest])) catch _ {}
+test "a bad question is told what's wrong with it" {
+  expect parse(each("TALLEST a", "TALLEST a 1", "TALLEST a 1 2 3")) fails :tallest_usage
+  expect parse(each("CLEARS a", "CLEARS a 1 2")) fails :clears_usage
+  expect parse("TALLEST a 2 1.999") fails :stretch
+  expect parse("TALLEST a 0 1000001") fails :spot
+  expect parse("CLEARS a -1") fails :height
+}
+
+test "any bytes are either read or refused" (rest: List<u8>) {
+  _ = parse(concat([each("", "REPORT ", "REPORT a 1 ", "TALLEST a ", "CLEARS "), rest])) catch _ {}
+}
+
+test "a height in a reply reads back exactly" (height: Height) {
+  expect format_answer(:tallest(height)).strip_prefix("HEIGHT ") is some(word)
+    and parse_height(word) == height
 }

@@ -1,14 +1,15 @@
 // The survey that all connections share, saved as a log of reports.
 import error
 import server/state_machine
-import ./survey { Report, Survey }
+import ./survey { Answer, Question, Report, Survey }
 
 pub data Recorded {}
 
 // The report is no higher than what's stored, so there's nothing to save.
 pub data AlreadyKnown {}
 
-pub shared port Engine = state_machine.Machine<Survey, Report, Bool, Recorded, AlreadyKnown, Bool>
+pub shared port Engine =
+  state_machine.Machine<Survey, Report, Question, Recorded, AlreadyKnown, Answer>
 
 // Keeps resent reports out of the log. The engine holds back this refusal until the report that
 // made it so is on disk, so it's as good as an acknowledgment.
@@ -26,7 +27,7 @@ pub fn run(folder: Path, serve: concurrent fn() fails error.Error) {
       survey.record(report)
       Recorded {}
     },
-    look_up: (_, query) => query,
+    look_up: Survey.answer,
     serve: serve,
     precheck: refuse_if_known,
   )

@@ -7,6 +7,9 @@ import ./units { Height, PathName, Spot, Stretch }
 pub data Report { path: PathName, spot: Spot, height: Height }
 pub Report is Bytes
 
+pub type Question = tallest(PathName, Stretch) | clears(PathName, Height)
+pub type Answer = tallest(Height) | clears(Bool)
+
 pub type Survey { paths: Map<PathName, Profile> = Map() }
 
 pub fn Survey.new() -> Survey { Survey {} }
@@ -16,9 +19,20 @@ pub fn Survey.record(edit self, report: Report) {
   profile.raise(report.spot, report.height)
 }
 
-pub fn Survey.tallest(self, path: PathName, stretch: Stretch) -> Height {
+fn Survey.tallest(self, path: PathName, stretch: Stretch) -> Height {
   profile = @paths.get(path) else return 0
   profile.tallest(stretch)
+}
+
+fn Survey.clears(self, path: PathName, height: Height) -> Bool {
+  @tallest(path, Stretch { from: 0, to: units.max_spot }) < height
+}
+
+pub fn Survey.answer(self, question: Question) -> Answer {
+  match question {
+    :tallest(path, stretch) => :tallest(@tallest(path, stretch))
+    :clears(path, height) => :clears(@clears(path, height))
+  }
 }
 
 pub fn Survey.is_raised_by(self, report: Report) -> Bool {

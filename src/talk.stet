@@ -31,16 +31,21 @@ pub fn handle_connection(edit connection: listener.Connection) {
   }
 }
 
-fn reply_to(request: Request) -> Str {
-  :report(report) = request
-  _ = state_machine.execute(Engine, report) catch e {
-    return match e {
+fn reply_to(request: Request) -> Text {
+  {
+    match request {
+      :report(report) => {
+        _ = state_machine.execute(Engine, report)
+        "OK"
+      }
+      :ask(question) => protocol.format_answer(state_machine.look_up(Engine, question))
+    }
+  } catch e {
+    match e {
       AlreadyKnown(_) => "OK"
       error.Error(_) => "RETRY unavailable"
     }
   }
-
-  "OK"
 }
 
 pub fn send_goodbye(socket: net.Conn, reason: listener.EndReason) {
