@@ -1,5 +1,7 @@
 // These tests run the real main on a simulated network, disk and clock.
-import server/scenarios { checkpoint, send_sigterm, write_bytes }
+import server/scenarios {
+  checkpoint, close, send_sigterm, set_disk_fault, wait, write_bytes, write_bytes_until,
+}
 
 with scenarios
 
@@ -58,6 +60,49 @@ test "a line that isn't a command closes the connection" {
     expect reply.bytes() == "ERR unknown command\n"
     expect reply.is_closed()
     expect send("planner", "TALLEST ridge 0 1000") == "HEIGHT 0"
+  })
+}
+
+test "lines that are sent together are run and answered in order" {
+  with_server(() => {
+    lines = ["TALLEST a 0 9", "REPORT a 1 5\r", "", "REPORT a x 6", "TALLEST a 0 9", "CLEARS a 5"]
+    expect send("crew", lines.join("\n")).lines().map(reply => reply.first_bytes(8))
+      == ["HEIGHT 0", "OK", "ERR spot", "HEIGHT 5", "NO"]
+  })
+}
+
+test "a long backlog doesn't wait for the disk once for each report" {
+  with_server(() => {
+    expect send("planner", "CLEARS a 1") == "YES"
+    set_disk_fault(:slow(1s))
+    backlog = List.filled_by(600, i => "REPORT a {i} {i + 1}\n").join("")
+    acknowledgments = "OK\n".repeat(600)
+    reply = write_bytes_until("crew", backlog, 10s, so_far => so_far.bytes() == acknowledgments)
+    expect reply.bytes() == acknowledgments
+    expect send("planner", "TALLEST a 0 1000") == "HEIGHT 600"
+  })
+}
+
+test "a line counts only once it's finished" {
+  with_server(() => {
+    expect write_bytes("crew", "REPORT a 1 5\nREPORT a 2 18", 1s).bytes() == "OK\n"
+    expect send("planner", "TALLEST a 2 2") == "HEIGHT 0"
+    expect send("crew", ".5") == "OK"
+
+    expect write_bytes("crew", "REPORT a 2 99", 1s).bytes().is_empty()
+    close("crew")
+    wait(1s)
+    expect send("planner", "TALLEST a 2 2") == "HEIGHT 18.5"
+  })
+}
+
+test "a line that's too long closes the connection, after the earlier ones are answered" {
+  with_server(() => {
+    longest = "REPORT a 1 5".pad_end(1024)
+    reply = write_bytes("crew", "{longest}\r\n{longest}\n{longest} \nREPORT a 1 9\n", 1s)
+    expect reply.bytes() == "OK\nOK\nERR line too long\n"
+    expect reply.is_closed()
+    expect send("planner", "TALLEST a 0 9") == "HEIGHT 5"
   })
 }
 

@@ -1,10 +1,9 @@
 // The lines that clients send, and the replies. README.md describes them.
-import ./survey { Answer, Question, Report }
+import ./state { Reply, Request }
+import ./survey { Report }
 import ./units { Height, Meters, PathName, Spot, Stretch }
 
 pub const max_line_size = 1024
-
-pub type Request = report(Report) | ask(Question)
 
 // Why a line isn't a request.
 pub table Mistake | reply: Str {
@@ -21,13 +20,13 @@ pub table Mistake | reply: Str {
 pub fn parse(line: [u8]) -> Request fails Mistake {
   text = line.utf8_lossy().lower_ascii()
   match text.words().list() {
-    ["report", path, spot, height] => :report(Report {
+    ["report", path, spot, height] => :execute(Report {
       path: parse_path(path),
       spot: parse_spot(spot),
       height: parse_height(height),
     })
-    ["tallest", path, from, to] => :ask(:tallest(parse_path(path), parse_stretch(from, to)))
-    ["clears", path, height] => :ask(:clears(parse_path(path), parse_height(height)))
+    ["tallest", path, from, to] => :look_up(:tallest(parse_path(path), parse_stretch(from, to)))
+    ["clears", path, height] => :look_up(:clears(parse_path(path), parse_height(height)))
     ["report", ..] => fail Mistake.report_usage
     ["tallest", ..] => fail Mistake.tallest_usage
     ["clears", ..] => fail Mistake.clears_usage
@@ -53,10 +52,12 @@ fn parse_stretch(from_word: Str, to_word: Str) -> Stretch {
   Stretch { from, to }
 }
 
-pub fn format_answer(answer: Answer) -> Text {
-  match answer {
-    :tallest(height) => "HEIGHT {height.text().without_trailing_zeros()}"
-    :clears(true) => "YES"
-    :clears(false) => "NO"
+pub fn format_reply(reply: Reply) -> Text {
+  match reply {
+    :answered(_) | :refused(_) => "OK"
+    :looked_up(:tallest(height)) => "HEIGHT {height.text().without_trailing_zeros()}"
+    :looked_up(:clears(true)) => "YES"
+    :looked_up(:clears(false)) => "NO"
+    :failed(_) => "RETRY unavailable"
   }
 }

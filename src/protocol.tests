@@ -1,13 +1,13 @@
 test "a report is read whatever its case and spacing" {
   expect parse(each("REPORT ridge-7 340 18.5", " report\tRidge-7  340.0 18.500 "))
-    == :report(Report { path: "ridge-7", spot: 340, height: 18.5 })
+    == :execute(Report { path: "ridge-7", spot: 340, height: 18.5 })
 }
 
 test "a report can be at either limit" {
   longest: PathName = "a".repeat(64)
-  expect parse("REPORT a 0 0") == :report(Report { path: "a", spot: 0, height: 0 })
+  expect parse("REPORT a 0 0") == :execute(Report { path: "a", spot: 0, height: 0 })
   expect parse("REPORT {longest} 1000000 10000")
-    == :report(Report { path: longest, spot: 1_000_000, height: 10_000 })
+    == :execute(Report { path: longest, spot: 1_000_000, height: 10_000 })
 }
 
 test "a bad report is told what's wrong with it" {
@@ -30,6 +30,6 @@ test "any bytes are either read or refused" (rest: List<u8>) {
 }
 
 test "a height in a reply reads back exactly" (height: Height) {
-  expect format_answer(:tallest(height)).strip_prefix("HEIGHT ") is some(word)
+  expect format_reply(:looked_up(:tallest(height))).strip_prefix("HEIGHT ") is some(word)
     and parse_height(word) == height
 }

@@ -8,6 +8,9 @@ pub data Recorded {}
 // The report is no higher than what's stored, so there's nothing to save.
 pub data AlreadyKnown {}
 
+pub type Request = state_machine.Call<Report, Question>
+pub type Reply = state_machine.Reply<Recorded, AlreadyKnown, Answer>
+
 pub shared port Engine =
   state_machine.Machine<Survey, Report, Question, Recorded, AlreadyKnown, Answer>
 
