@@ -1,6 +1,8 @@
 // These tests run the real main on a simulated network, disk and clock.
+import tasks
 import server/scenarios {
-  checkpoint, close, send_sigterm, set_disk_fault, wait, write_bytes, write_bytes_until,
+  becomes_true, checkpoint, close, count_writes_containing, kill, power_loss, send_sigterm,
+  set_disk_fault, start, wait, write_bytes, write_bytes_until,
 }
 
 with scenarios
@@ -113,5 +115,96 @@ test "a shutdown doesn't wait for an idle client" {
     send_sigterm()
     expect since.exit_codes() == [0]
     expect checkpoint().at - since.at < 1000
+  })
+}
+
+// ## Restarts and faults
+
+test "heights are kept through any kind of restart" {
+  with_server(() => {
+    reports = "REPORT ridge 340 18.5\nREPORT ridge 900 7\nREPORT lake 340 4\nREPORT ridge 900 9"
+    expect send("crew", reports) == "OK\nOK\nOK\nOK"
+
+    // SIGTERM leaves a snapshot, and the others leave a log to run again.
+    match each(0..3) {
+      0 => send_sigterm()
+      1 => kill()
+      else => power_loss()
+    }
+
+    start([])
+    expect send("planner", "TALLEST ridge 0 899\nTALLEST ridge 341 900\nTALLEST lake 0 900")
+      == "HEIGHT 18.5\nHEIGHT 9\nHEIGHT 4"
+  })
+}
+
+test "a resent report isn't saved again" {
+  with_server(() => {
+    expect send("crew", "REPORT ridge 340 18.5") == "OK"
+    writes = count_writes_containing("ridge")
+    expect writes > 0
+
+    close("crew")
+    expect send("crew", "REPORT ridge 340 18.5\nREPORT ridge 340 3") == "OK\nOK"
+    expect count_writes_containing("ridge") == writes
+  })
+}
+
+test "a report that can't be saved is neither acknowledged nor seen, even if it's repeated" {
+  with_server(() => {
+    expect send("crew", "REPORT ridge 340 5") == "OK"
+    set_disk_fault(:full)
+    expect send("crew", "REPORT ridge 340 9\nREPORT ridge 340 9")
+      == "RETRY unavailable\nRETRY unavailable"
+    expect send("planner", "TALLEST ridge 0 900") == "HEIGHT 5"
+
+    set_disk_fault(:ok)
+    wait(10s)
+    expect send("crew", "REPORT ridge 340 9") == "OK"
+    expect send("planner", "TALLEST ridge 0 900") == "HEIGHT 9"
+  })
+}
+
+test "a shutdown waits for a report that's being saved" {
+  with_server(() => {
+    expect send("crew", "REPORT ridge 340 5") == "OK"
+    set_disk_fault(:slow(1s))
+    (reply, _) = tasks.all(
+      () => send("crew", "REPORT ridge 340 9"),
+      () => {
+        wait(100ms)
+        send_sigterm()
+      },
+    )
+    expect reply == "OK"
+  })
+}
+
+// One crew's report is never logged, since the other's is the same. Its OK still has to be safe.
+test "whatever fails, a report that either of two crews saw acknowledged is kept" {
+  with_server(() => {
+    expect send("earlier", "REPORT ridge 340 5") == "OK"
+    replies = simulate(() => tasks.map_index(2, i => send("crew-{i}", "REPORT ridge 340 9")))
+
+    power_loss()
+    start([])
+    stored = send("planner", "TALLEST ridge 340 340")
+    expect stored == "HEIGHT 9" or (stored == "HEIGHT 5" and not replies.has("OK"))
+  })
+}
+
+test "whatever fails, a report that's resent until it's acknowledged is kept" {
+  with_server(() => {
+    expect send("earlier", "REPORT ridge 100 5") == "OK"
+    simulate(() => {
+      _ = send("crew", "REPORT ridge 340 9")
+      send_sigterm()
+      start([])
+    })
+
+    expect becomes_true(1m, () => send("reconnected", "REPORT ridge 340 9") == "OK")
+    power_loss()
+    start([])
+    expect send("planner", "TALLEST ridge 100 100\nTALLEST ridge 340 340") == "HEIGHT 5\nHEIGHT 9"
   })
 }
