@@ -1,4 +1,5 @@
 // These tests run the real main on a simulated network, disk and clock.
+import concurrency_check
 import tasks
 import server/scenarios {
   becomes_true, checkpoint, close, count_writes_containing, kill, power_loss, send_sigterm,
@@ -206,5 +207,90 @@ test "whatever fails, a report that's resent until it's acknowledged is kept" {
     power_loss()
     start([])
     expect send("planner", "TALLEST ridge 100 100\nTALLEST ridge 340 340") == "HEIGHT 5\nHEIGHT 9"
+  })
+}
+
+// ## Crews and planners at once
+
+// There are only a few spots, so that crews collide.
+type Post = Int where 0 <= it < 3
+type WholeHeight = Int where 1 <= it <= 20
+type Step = report(Post, WholeHeight) | tallest(Post, Post) | clears(WholeHeight)
+
+fn Step.line(self) -> Text {
+  match self {
+    :report(post, height) => "REPORT ridge {post} {height}"
+    :tallest(a, b) => "TALLEST ridge {min(a, b)} {max(a, b)}"
+    :clears(height) => "CLEARS ridge {height}"
+  }
+}
+
+// What the spec says for one caller at a time. The model is just the set of reports so far.
+fn model_reply(edit reports: Set<(Post, WholeHeight)>, step: Step) -> Text {
+  match step {
+    :report(post, height) => {
+      reports.add((post, height))
+      "OK"
+    }
+    :tallest(a, b) => {
+      inside = reports.filter(((post, _)) => min(a, b) <= post <= max(a, b))
+      "HEIGHT {inside.map(report => report.1).max() else 0}"
+    }
+    :clears(limit) => if reports.all(((_, height)) => height < limit) { "YES" } else { "NO" }
+  }
+}
+
+type Call = concurrency_check.Call<Step, Text>
+
+// A call that gets no reply, or is told to retry, may or may not have taken effect.
+fn run_client(name: Str, steps: [Step]) -> List<Call> {
+  timing = concurrency_check.Timing { gaps: [0s, 1ms, 150ms] }
+  steps.map(step => concurrency_check.call_or_unknown(step, timing, sent => {
+    reply = send(name, sent.line())
+    if reply.is_empty() or reply.starts_with("RETRY") {
+      close(name)
+      return none
+    }
+
+    reply
+  }))
+}
+
+fn run_clients(scripts: [List<Step>]) -> List<Call> {
+  concurrency_check.merge(tasks.map_index(scripts.size, i => run_client("client-{i}", scripts[i])))
+}
+
+// Reads every spot back, and expects that some sequential order explains the whole history.
+fn check_history(take calls: List<Call>) {
+  last_calls = run_client("auditor", [:tallest(0, 0), :tallest(1, 1), :tallest(2, 2)])
+  expect last_calls.all(call => call.result is not none)
+
+  violation = concurrency_check.find_violation(
+    Set<(Post, WholeHeight)>(),
+    concurrency_check.merge([calls, last_calls]),
+    (reports, call) => call.result == model_reply(edit reports, call.request),
+  )
+  expect violation is none
+}
+
+test "answers to clients that act at once fit some sequential order" (scripts: [[Step; 4]; 4]) {
+  with_server(() => {
+    calls = run_clients(scripts.map(script => copy script[..]))
+    expect calls.all(call => call.result is not none)
+    check_history(calls)
+  })
+}
+
+test "whatever fails, the answers still fit some sequential order" {
+  with_server(() => {
+    calls = simulate(() => run_clients([
+      [:report(1, 9), :report(0, 4), :tallest(0, 1)],
+      [:report(1, 9), :report(1, 12), :report(1, 3)],
+      [:tallest(1, 2), :clears(10), :tallest(0, 2)],
+    ]))
+
+    power_loss()
+    start([])
+    check_history(calls)
   })
 }
