@@ -15,28 +15,108 @@ type Node {
   east: Tree = :empty,
 }
 
-// What a node covers, in millimeters from the west end. It includes both ends.
-type Span { first: Int, last: Int }
+// What a node covers, in millimeters from the west end. It stops just short of `end`.
+type Span { start: u32, end: u32 }
 
-const whole_path = Span { first: 0, last: units.max_spot.units }
+const whole_path = Span { start: 0, end: u32(units.max_spot.units + 1) }
 
-fn Span.middle(self) -> Int { (@first + @last) / 2 }
-fn Span.west(self) -> Span { Span { first: @first, last: @middle() } }
-fn Span.east(self) -> Span { Span { first: @middle() + 1, last: @last } }
+spec fn Span.has(self, spot: Spot) -> Bool { @start <= spot.units < @end }
+fn Span.middle(self) -> u32 { u32((Int(@start) + @end) / 2) }
+fn Span.west(self) -> Span { Span { start: @start, end: @middle() } }
+fn Span.east(self) -> Span { Span { start: @middle(), end: @end } }
 
 pub type Profile { root: Tree = :empty }
+  claim @root.is_well_formed(whole_path)
 
-pub fn Profile.new() -> Profile { Profile {} }
+// The stored height at a spot, or 0 if nobody has reported one.
+pub spec fn Profile.height_at(self, spot: Spot) -> Height { @root.height_at(spot) }
+
+pub fn Profile.new() -> Profile {
+  claim every spot: Spot { result.height_at(spot) == 0 }
+
+  Profile {}
+}
 
 pub fn Profile.raise(edit self, spot: Spot, height: Height) {
+  claim @height_at(spot) == max((old self).height_at(spot), height)
+  claim every other: Spot {
+    other == spot or @height_at(other) == (old self).height_at(other)
+  }
+
   @root.raise(whole_path, spot, height)
 }
 
-pub fn Profile.tallest(self, stretch: Stretch) -> Height { @root.tallest(whole_path, stretch) }
+pub fn Profile.tallest(self, stretch: Stretch) -> Height {
+  claim every spot: Spot {
+    if stretch.has(spot) { @height_at(spot) <= result }
+  }
+
+  claim result == 0 or any spot: Spot { stretch.has(spot) and @height_at(spot) == result }
+
+  @root.tallest(whole_path, stretch)
+}
 
 pub fn Profile.each_spot(self, visit: fn(Spot, Height)) { @root.each_spot(visit) }
 
+// This looks through the whole tree, so it doesn't depend on where a spot ought to be.
+spec fn Tree.height_at(self, spot: Spot) -> Height {
+  :node(node) = self else return 0
+  below = max(node.west.height_at(spot), node.east.height_at(spot))
+  if node.spot == spot { max(node.height, below) } else { below }
+}
+
+spec fn Tree.top(self) -> Height {
+  if self is :node(node) { node.tallest } else { 0 }
+}
+
+spec fn Tree.is_well_formed(self, span: Span) -> Bool {
+  :node(node) = self else return true
+  span.has(node.spot)
+    and node.tallest == max(node.height, max(node.west.top(), node.east.top()))
+    and node.west.is_well_formed(span.west())
+    and node.east.is_well_formed(span.east())
+}
+
+// A tree has nothing outside its span, and nothing above its top.
+proof fn is_bounded(tree: Tree, span: Span) {
+  require tree.is_well_formed(span)
+  claim every spot: Spot {
+    tree.height_at(spot) <= if span.has(spot) { tree.top() } else { 0 }
+  }
+
+  if tree is :node(node) {
+    is_bounded(node.west, span.west())
+    is_bounded(node.east, span.east())
+  }
+}
+
+// Where a tree reaches its top.
+spec fn Tree.peak(self) -> Spot {
+  :node(node) = self else return 0
+  if node.height == node.tallest { return node.spot }
+  if node.west.top() == node.tallest { node.west.peak() } else { node.east.peak() }
+}
+
+proof fn reaches_top(tree: Tree, span: Span) {
+  require tree.is_well_formed(span)
+  claim tree.height_at(tree.peak()) == tree.top()
+
+  is_bounded(tree, span)
+  if tree is :node(node) {
+    reaches_top(node.west, span.west())
+    reaches_top(node.east, span.east())
+  }
+}
+
 fn Tree.raise(edit self, span: Span, spot: Spot, height: Height) {
+  proved require @is_well_formed(span) and span.has(spot)
+  claim @is_well_formed(span)
+  claim @top() == max((old self).top(), height)
+  claim @height_at(spot) == max((old self).height_at(spot), height)
+  claim every other: Spot {
+    other == spot or @height_at(other) == (old self).height_at(other)
+  }
+
   :node(node) = edit self else {
     self = :node(Node { spot, height, tallest: height })
     return
@@ -45,7 +125,7 @@ fn Tree.raise(edit self, span: Span, spot: Spot, height: Height) {
   node.tallest = max(node.tallest, height)
   if spot == node.spot {
     node.height = max(node.height, height)
-  } else if spot.units <= span.middle() {
+  } else if spot.units < span.middle() {
     node.west.raise(span.west(), spot, height)
   } else {
     node.east.raise(span.east(), spot, height)
@@ -55,9 +135,18 @@ fn Tree.raise(edit self, span: Span, spot: Spot, height: Height) {
 // This only goes below the nodes that an end of the stretch cuts through, of which each level has
 // at most two.
 fn Tree.tallest(self, span: Span, stretch: Stretch) -> Height {
+  proved require @is_well_formed(span)
+  claim every spot: Spot {
+    if stretch.has(spot) { @height_at(spot) <= result }
+  }
+
+  claim result == 0 or any spot: Spot { stretch.has(spot) and @height_at(spot) == result }
+
+  proof is_bounded(self, span)
+  proof reaches_top(self, span)
   :node(node) = self else return 0
-  if stretch.to.units < span.first or span.last < stretch.from.units { return 0 }
-  if stretch.from.units <= span.first and span.last <= stretch.to.units { return node.tallest }
+  if stretch.to.units < span.start or span.end <= stretch.from.units { return 0 }
+  if stretch.from.units <= span.start and span.end <= stretch.to.units + 1 { return node.tallest }
 
   below = max(node.west.tallest(span.west(), stretch), node.east.tallest(span.east(), stretch))
   if stretch.from <= node.spot <= stretch.to { max(node.height, below) } else { below }

@@ -21,6 +21,10 @@ fn start_server(port: net.Port) -> exec.Child {
   server
 }
 
+fn stop_server(server: exec.Child) {
+  if exec.stop(server, :term, 30s) is not :exited(0) { panic("the server didn't stop cleanly") }
+}
+
 // Sends all the requests on a new connection, and then checks each reply.
 fn converse(port: net.Port, exchanges: [(Text, Text)]) {
   connection = net.connect("127.0.0.1", port)
@@ -59,10 +63,11 @@ fn main() {
   check_heights(port)
   report_all(port, 0)
   converse(port, [("REPORT {path} 1000000 10000", "OK")])
-  if exec.stop(second, :term, 30s) is not :exited(0) { panic("the server didn't stop cleanly") }
+  stop_server(second)
 
   // This one loads the snapshot that the shutdown left.
-  _third = start_server(port)
+  third = start_server(port)
   check_heights(port)
   converse(port, [("TALLEST {path} 0 1000000", "HEIGHT 10000"), ("CLEARS {path} 10000", "NO")])
+  stop_server(third)
 }
