@@ -17,6 +17,9 @@ pub shared port Engine =
 // Keeps resent reports out of the log. The engine holds back this refusal until the report that
 // made it so is on disk, so it's as good as an acknowledgment.
 fn refuse_if_known(survey: Survey, report: Report) fails AlreadyKnown {
+  // A report is skipped exactly when a height at least as great is stored at its spot.
+  claim fails == (survey.height_at(report.path, report.spot) >= report.height)
+
   if not survey.is_raised_by(report) { fail AlreadyKnown {} }
 }
 

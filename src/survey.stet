@@ -12,14 +12,45 @@ pub type Answer = tallest(Height) | clears(Bool)
 
 pub type Survey { paths: Map<PathName, Profile> = Map() }
 
-pub fn Survey.new() -> Survey { Survey {} }
+// The stored height at a spot, or 0 if nobody has reported one.
+pub spec fn Survey.height_at(self, path: PathName, spot: Spot) -> Height {
+  profile = @paths.get(path) else return 0
+  profile.height_at(spot)
+}
+
+pub fn Survey.new() -> Survey {
+  claim every path: PathName, spot: Spot { result.height_at(path, spot) == 0 }
+
+  Survey {}
+}
 
 pub fn Survey.record(edit self, report: Report) {
+  // The reported spot keeps the higher of its two heights, and every other is left alone.
+  claim every path: PathName, spot: Spot {
+    before = (old self).height_at(path, spot)
+    is_reported = path == report.path and spot == report.spot
+    @height_at(path, spot) == if is_reported { max(before, report.height) } else { before }
+  }
+
+  // No obstacle ever looks lower than it did.
+  claim every path: PathName, spot: Spot {
+    @height_at(path, spot) >= (old self).height_at(path, spot)
+  }
+
   edit profile = @paths.get_or_insert(report.path, Profile.new())
   profile.raise(report.spot, report.height)
 }
 
+// Nothing in the stretch is above `height`, and something reaches it unless it's 0.
+spec fn Survey.is_tallest(self, path: PathName, stretch: Stretch, height: Height) -> Bool {
+  (every spot: Spot {
+    if stretch.has(spot) { @height_at(path, spot) <= height }
+  }) and (height == 0 or any spot: Spot { stretch.has(spot) and @height_at(path, spot) == height })
+}
+
 fn Survey.tallest(self, path: PathName, stretch: Stretch) -> Height {
+  claim @is_tallest(path, stretch, result)
+
   profile = @paths.get(path) else return 0
   profile.tallest(stretch)
 }
@@ -29,6 +60,15 @@ fn Survey.clears(self, path: PathName, height: Height) -> Bool {
 }
 
 pub fn Survey.answer(self, question: Question) -> Answer {
+  claim if question is :tallest(path, stretch) {
+    result is :tallest(height) and @is_tallest(path, stretch, height)
+  }
+
+  // A path is called clear exactly when no obstacle on it reaches the height.
+  claim if question is :clears(path, height) {
+    result is :clears(is_clear) and is_clear == every spot: Spot { @height_at(path, spot) < height }
+  }
+
   match question {
     :tallest(path, stretch) => :tallest(@tallest(path, stretch))
     :clears(path, height) => :clears(@clears(path, height))
@@ -36,6 +76,8 @@ pub fn Survey.answer(self, question: Question) -> Answer {
 }
 
 pub fn Survey.is_raised_by(self, report: Report) -> Bool {
+  claim result == (report.height > @height_at(report.path, report.spot))
+
   report.height > @tallest(report.path, Stretch { from: report.spot, to: report.spot })
 }
 
