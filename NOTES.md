@@ -12,3 +12,11 @@
 4. Every answer reflects each report that was acknowledged before the question arrived, however many crews report at once.
 5. An acknowledged report is never lost, even in a crash or a power failure.
 6. Resending an acknowledged report changes nothing.
+
+## Other rules that a user would notice
+- Reports are about the same spot only if their distances are equal to the millimeter. A finer number is refused, and never rounded.
+- A stretch whose ends are the wrong way round is refused.
+- A line ends with LF or CR LF. A blank one gets no reply, and one that's unfinished when the connection closes is dropped.
+- A connection is closed after 30 minutes of silence, or one minute in the middle of a line. It's also closed if it leaves the server waiting a minute to send, so a crew with a huge backlog has to read replies as it goes.
+- A connection that begins as HTTP or TLS is closed with no reply, so that a web page can't send reports.
+- No client has a quota. When the disk or memory is nearly full, reports that would raise a height get `RETRY`, and questions are still answered.

@@ -1,7 +1,48 @@
 # Crew Obstacle Reports
 
-A TCP server where field crews report the heights of trees and roofs along radio link paths.
+A TCP server where field crews report the heights of trees and roofs along radio link paths, and planners ask what stands in the way. A stored height only ever rises, and a report is on disk before it's acknowledged.
 
-Send one line for each report, as in `REPORT ridge 340 18.5`. The reply is `OK` once it's on disk.
+## Running it
+    stet build
+    tmp/main --listen 127.0.0.1:9000 --data data
 
-Planners ask `TALLEST ridge 0 500` or `CLEARS ridge 20`.
+Then, in bash:
+
+    exec 3<> /dev/tcp/127.0.0.1/9000
+    printf 'REPORT ridge 340 18.5\nREPORT ridge 340 12\nTALLEST ridge 0 500\nCLEARS ridge 18\n' >&3
+    head -n 4 <&3
+
+That prints `OK`, `OK`, `HEIGHT 18.5` and `NO`.
+
+There's no sign-in or encryption, and a report can't be taken back, so only let crews and planners reach the port. Stop the server with SIGTERM. After a crash, start and stop the same build once before you upgrade it.
+
+## The protocol
+Each request is one line, and gets one line in reply. You can send many without waiting, and they're run and answered in order.
+
+| Request | Reply |
+|-|-|
+| `REPORT path spot height` | `OK`, once that height or a greater one is saved for the spot |
+| `TALLEST path from to` | `HEIGHT h`, the greatest height in that stretch, ends included, or `HEIGHT 0` if it has none |
+| `CLEARS path height` | `YES` if the tallest on the whole path is below that height, and otherwise `NO` |
+
+- A path's name is 1 to 64 ASCII letters, digits, dashes, underscores or dots. Names and commands ignore case, and a path needs no setting up.
+- Numbers are in meters, with up to three decimals. A spot is 0 to 1000000 from the west end, and a height is 0 to 10000.
+- `ERR …` says what's wrong with a line, which changed nothing. After an unknown command or a line of over 1024 bytes, the server also closes the connection.
+- `RETRY …` means that the server is short of room or its disk is failing. After that, or a lost connection, a report may or may not have been saved. Send it again, which is always safe.
+
+## What's proved
+These hold for the heights in memory, for every report and question:
+- A report leaves its spot with the higher of the stored and the reported height, and changes no other spot or path. So heights never fall, and a lower or repeated report changes none.
+- The tallest over a stretch is the greatest stored height inside it, or zero if there's none.
+- A path is called clear exactly when its tallest is below the height that was asked about.
+- A report is skipped as already known exactly when its spot has at least that height.
+
+## What's only tested
+- Reading lines, and wording the replies.
+- That answers to crews and planners who act at once fit some sequential order, so that each reflects the reports acknowledged before it.
+- That acknowledged reports outlast restarts, crashes, power failures and bad disks, in simulation. A script also kills the built server after 200 crews have reported at once.
+
+All heights are held in memory. In a trial by hand, 5 million spots took 300 MB and 22 seconds to report. At that size, replies pause for about a second whenever the log is compacted.
+
+## The code
+In src/, **main.stet** starts the server, **talk.stet** handles each connection, and **protocol.stet** reads and writes lines. **state.stet** keeps the log, **survey.stet** has the rules for reports and questions, **profile.stet** has the tree for one path, and **units.stet** has the names and measures.
