@@ -210,6 +210,29 @@ test "whatever fails, a report that's resent until it's acknowledged is kept" {
   })
 }
 
+// The restarted server reads the report back from its log, though it never reached the disk.
+test "a resend isn't acknowledged on the strength of a report whose sync failed" {
+  with_server(() => {
+    expect send("earlier", "REPORT ridge 340 5") == "OK"
+    set_disk_fault(:error)
+    expect write_bytes("crew", "REPORT ridge 340 9\n", each(200ms, 10s)).bytes() != "OK\n"
+    kill()
+
+    fault: scenarios.DiskFault = each(:full, :error, :ok)
+    set_disk_fault(fault, optional: true)
+    since = checkpoint()
+    start([])
+    reply = send("reconnected", "REPORT ridge 340 9")
+    if fault is :error { expect since.exit_codes() == [1] }  // It won't start while syncs fail.
+
+    power_loss()
+    set_disk_fault(:ok)
+    start([])
+    stored = send("planner", "TALLEST ridge 340 340")
+    expect stored == "HEIGHT 9" or (stored == "HEIGHT 5" and reply != "OK")
+  })
+}
+
 // ## Crews and planners at once
 
 // There are only a few spots, so that crews collide.
