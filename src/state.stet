@@ -30,6 +30,10 @@ pub fn run(folder: Path, serve: concurrent fn() fails error.Error) {
     folder,
     Survey.new,
     execute: (survey, report) => {
+      // The log runs this for each new report, and again after a crash. It's never refused, and
+      // leaves its spot with the higher of its two heights and every other as it was.
+      claim succeeds and survey.has_recorded(old survey, report)
+
       survey.record(report)
       Recorded {}
     },

@@ -11,6 +11,10 @@ pub type Question = tallest(PathName, Stretch) | clears(PathName, Height)
 pub type Answer = tallest(Height) | clears(Bool)
 
 pub type Survey { paths: Map<PathName, Profile> = Map() }
+  // No obstacle ever looks lower than it did, whichever method changes the survey.
+  claim every method {
+    every path: PathName, spot: Spot { @height_at(path, spot) >= (old self).height_at(path, spot) }
+  }
 
 // The stored height at a spot, or 0 if nobody has reported one.
 pub spec fn Survey.height_at(self, path: PathName, spot: Spot) -> Height {
@@ -24,18 +28,17 @@ pub fn Survey.new() -> Survey {
   Survey {}
 }
 
-pub fn Survey.record(edit self, report: Report) {
-  // The reported spot keeps the higher of its two heights, and every other is left alone.
-  claim every path: PathName, spot: Spot {
-    before = (old self).height_at(path, spot)
+// The reported spot has the higher of its two heights, and every other is as it was `earlier`.
+pub spec fn Survey.has_recorded(self, earlier: Survey, report: Report) -> Bool {
+  every path: PathName, spot: Spot {
+    before = earlier.height_at(path, spot)
     is_reported = path == report.path and spot == report.spot
     @height_at(path, spot) == if is_reported { max(before, report.height) } else { before }
   }
+}
 
-  // No obstacle ever looks lower than it did.
-  claim every path: PathName, spot: Spot {
-    @height_at(path, spot) >= (old self).height_at(path, spot)
-  }
+pub fn Survey.record(edit self, report: Report) {
+  claim @has_recorded(old self, report)
 
   edit profile = @paths.get_or_insert(report.path, Profile.new())
   profile.raise(report.spot, report.height)
