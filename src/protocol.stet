@@ -18,6 +18,8 @@ pub table Mistake | reply: Str {
 }
 
 pub fn parse(line: [u8]) -> Request fails Mistake {
+  claim never panics
+
   text = line.utf8_lossy().lower_ascii()
   match text.words().list() {
     ["report", path, spot, height] => :execute(Report {

@@ -19,6 +19,7 @@ pub shared port Engine =
 fn refuse_if_known(survey: Survey, report: Report) fails AlreadyKnown {
   // A report is skipped exactly when a height at least as great is stored at its spot.
   claim fails == (survey.height_at(report.path, report.spot) >= report.height)
+  claim never panics except ["deep recursion"]
 
   if not survey.is_raised_by(report) { fail AlreadyKnown {} }
 }

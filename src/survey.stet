@@ -40,6 +40,9 @@ pub spec fn Survey.has_recorded(self, earlier: Survey, report: Report) -> Bool {
 pub fn Survey.record(edit self, report: Report) {
   claim @has_recorded(old self, report)
 
+  // A panic here would end the server, and could again whenever the log was loaded.
+  claim never panics except ["deep recursion"]
+
   edit profile = @paths.get_or_insert(report.path, Profile.new())
   profile.raise(report.spot, report.height)
 }
@@ -63,6 +66,8 @@ fn Survey.clears(self, path: PathName, height: Height) -> Bool {
 }
 
 pub fn Survey.answer(self, question: Question) -> Answer {
+  claim never panics except ["deep recursion"]
+
   claim if question is :tallest(path, stretch) {
     result is :tallest(height) and @is_tallest(path, stretch, height)
   }
