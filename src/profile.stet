@@ -56,7 +56,14 @@ pub fn Profile.tallest(self, stretch: Stretch) -> Height {
   @root.tallest(whole_path, stretch)
 }
 
-pub fn Profile.each_spot(self, visit: fn(Spot, Height)) { @root.each_spot(visit) }
+// Each reported spot with its height, in the order that `walk` gives them.
+pub spec fn Profile.spots(self) -> [(Spot, Height)] { @root.spots() }
+
+pub fn Profile.walk(self) -> Walk {
+  claim result.remaining() == @spots()
+
+  Walk { pending: [@root] }
+}
 
 // This looks through the whole tree, so it doesn't depend on where a spot ought to be.
 spec fn Tree.height_at(self, spot: Spot) -> Height {
@@ -152,9 +159,40 @@ fn Tree.tallest(self, span: Span, stretch: Stretch) -> Height {
   if stretch.from <= node.spot <= stretch.to { max(node.height, below) } else { below }
 }
 
-fn Tree.each_spot(self, visit: fn(Spot, Height)) {
-  :node(node) = self else return
-  visit(node.spot, node.height)
-  node.west.each_spot(visit)
-  node.east.each_spot(visit)
+spec fn Tree.spots(self) -> [(Spot, Height)] {
+  :node(node) = self else return []
+  [(node.spot, node.height)] + node.west.spots() + node.east.spots()
+}
+
+// Goes through a path's spots without listing them, since there may be no memory to spare. Each
+// node comes before those below it, so reporting them in this order builds the same tree.
+pub type Walk { pending: List<read Tree> }
+
+pub spec fn Walk.remaining(self) -> [(Spot, Height)] { stacked_spots(@pending) }
+
+spec fn stacked_spots(trees: [read Tree]) -> [(Spot, Height)] {
+  top = trees.last() else return []
+  top.spots() + stacked_spots(trees[..trees.size - 1])
+}
+
+pub Walk is Iterator {
+  fn next(edit self) -> (Spot, Height)? {
+    claim if result is some(item) {
+      (old self).remaining() == [item] + @remaining()
+    } else {
+      (old self).remaining().is_empty() and @remaining().is_empty()
+    }
+
+    while @pending.pop() is some(tree) {
+      invariant @remaining() == (old self).remaining()
+
+      if tree is :node(node) {
+        @pending.push(node.east)
+        @pending.push(node.west)
+        return (node.spot, node.height)
+      }
+    }
+
+    none
+  }
 }

@@ -35,3 +35,17 @@ test "a crew that walks from one end doesn't make the tree deep" {
   for step in 0..10_000 { profile.raise(millimeters(step), 1) }
   expect profile.root.depth() <= 31
 }
+
+test "a walk gives each reported spot once, with its highest report" (reports: List<(u8, Height)>) {
+  spacing = each(1, 3_900_000)  // in one corner of the tree, or all over it
+  var profile = Profile.new(), highest = Map<Spot, Height>()
+  for (post, height) in reports {
+    spot = millimeters(spacing * post)
+    profile.raise(spot, height)
+    highest[spot] = max(highest.get(spot) else 0, height)
+  }
+
+  walked = profile.walk().list()
+  expect walked.size == highest.size
+  expect Map.of_pairs(walked) == highest
+}

@@ -95,7 +95,7 @@ pub Survey is state_machine.InRows {
 
   fn each_row(self, save: fn(take Report)) {
     for path, profile in @paths {
-      profile.each_spot((spot, height) => save(Report { path, spot, height }))
+      for (spot, height) in profile.walk() { save(Report { path, spot, height }) }
     }
   }
 
