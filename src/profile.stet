@@ -57,7 +57,14 @@ pub fn Profile.tallest(self, stretch: Stretch) -> Height {
 }
 
 // Each reported spot with its height, in the order that `walk` gives them.
-pub spec fn Profile.spots(self) -> [(Spot, Height)] { @root.spots() }
+pub spec fn Profile.spots(self) -> [(Spot, Height)] {
+  claim every item in result { item.1 <= @height_at(item.0) }
+  claim every spot: Spot {
+    @height_at(spot) == 0 or result.has((spot, @height_at(spot)))
+  }
+
+  @root.spots()
+}
 
 pub fn Profile.walk(self) -> Walk {
   claim result.remaining() == @spots()
@@ -160,6 +167,11 @@ fn Tree.tallest(self, span: Span, stretch: Stretch) -> Height {
 }
 
 spec fn Tree.spots(self) -> [(Spot, Height)] {
+  claim every item in result { item.1 <= @height_at(item.0) }
+  claim every spot: Spot {
+    @height_at(spot) == 0 or result.has((spot, @height_at(spot)))
+  }
+
   :node(node) = self else return []
   [(node.spot, node.height)] + node.west.spots() + node.east.spots()
 }

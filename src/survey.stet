@@ -1,4 +1,6 @@
 // All that the crews have reported, on every path.
+part snapshot
+
 import bytes { Bytes }
 import server/state_machine
 import ./profile { Profile }
@@ -87,17 +89,4 @@ pub fn Survey.is_raised_by(self, report: Report) -> Bool {
   claim result == (report.height > @height_at(report.path, report.spot))
 
   report.height > @tallest(report.path, Stretch { from: report.spot, to: report.spot })
-}
-
-// A snapshot has one report for each spot, so it doesn't depend on how they're held in memory.
-pub Survey is state_machine.InRows {
-  Row = Report
-
-  fn each_row(self, save: fn(take Report)) {
-    for path, profile in @paths {
-      for (spot, height) in profile.walk() { save(Report { path, spot, height }) }
-    }
-  }
-
-  fn restore(edit self, row: Report) { @record(row) }
 }
