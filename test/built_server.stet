@@ -1,0 +1,60 @@
+// How the scripts start the built server and talk to it. The test runner sets PROGRAM and PORT, and
+// starts each script in an empty folder.
+import exec
+import net
+import settings
+import streams
+
+fn server_port() -> net.Port { settings.port("PORT") else panic("PORT isn't set") }
+
+// `memory` is a limit for the whole process, such as "32M".
+pub fn start_server(memory: Setting? = none) -> exec.Child {
+  program = Env.get("PROGRAM") else panic("PROGRAM isn't set")
+  command = exec.any_program(program, ["--listen", "127.0.0.1:{server_port()}"])
+  var options = exec.Start { output: :pipe, error: :inherit }
+  if memory is some(limit) {
+    options.settings.push(exec.EnvVar { name: "STET_MEMORY", value: limit })
+  }
+
+  :started(server) = exec.start(command, options) else panic("the server didn't start")
+  if Exec.stream(server, :output)?.next() is none { panic("the server didn't listen") }
+  server
+}
+
+pub fn stop_server(server: exec.Child) {
+  if exec.stop(server, :term, 30s) is not :exited(0) { panic("the server didn't stop cleanly") }
+}
+
+pub fn kill_server(server: exec.Child) { _ = exec.stop(server, :kill, 10s) }
+
+pub type Client { connection: net.Conn, replies: streams.LineReader }
+
+pub fn Client.new() -> Client {
+  Client {
+    connection: net.connect("127.0.0.1", server_port()),
+    replies: streams.LineReader.new(1024),
+  }
+}
+
+// Sends all the requests, and then reads a reply to each.
+pub fn Client.ask(edit self, requests: [Text]) -> List<Text> {
+  @connection.add(requests.map(request => "{request}\n").join(""))
+  requests.map(request => {
+    if not @connection.next_line(edit @replies) { panic("{request} got no reply") }
+    @replies.line().utf8_lossy()
+  })
+}
+
+// Sends all the requests, and then checks each reply.
+pub fn Client.check(edit self, exchanges: [(Text, Text)]) {
+  for i, reply in @ask(exchanges.map(((request, _)) => request)) {
+    (request, expected) = exchanges[i]
+    if reply != expected { panic("{request} got {reply}, and not {expected}") }
+  }
+}
+
+// Checks the exchanges on a new connection.
+pub fn converse(exchanges: [(Text, Text)]) {
+  var client = Client()
+  client.check(exchanges)
+}
