@@ -1,0 +1,87 @@
+// Reports to the built server until its memory is full. A simulation has no memory limit.
+import io
+import ./built_server { Client, converse, kill_server, start_server, stop_server }
+
+const batch_size = 1000
+const min_reports = 50_000     // A server that's full before this is refusing too soon.
+const max_reports = 2_000_000  // These can't all fit.
+
+// Memory can go on one path's tree, a little at a time, or on the map of paths, which doubles.
+type Spread = one_path | many_paths
+
+// The path and the spot of the nth report.
+fn Spread.place(self, n: Int) -> (Text, Text) {
+  match self {
+    :one_path => ("ridge", "{n / 1000}.{(n % 1000).zero_pad(3)}")
+    :many_paths => (n.zero_pad(64), "340")
+  }
+}
+
+fn Spread.report(self, n: Int) -> Text {
+  (path, spot) = @place(n)
+  "REPORT {path} {spot} {height(n)}"
+}
+
+// A question about the nth report, and its answer once that's saved.
+fn Spread.read_back(self, n: Int) -> (Text, Text) {
+  (path, spot) = @place(n)
+  ("TALLEST {path} {spot} {spot}", "HEIGHT {height(n)}")
+}
+
+fn height(n: Int) -> Int { n % 9999 + 1 }
+
+type Filled { acknowledged: List<Int>, refused: Int }
+
+// Reports until a whole batch is told to retry. Questions and resends have to work throughout.
+fn fill(spread: Spread) -> Filled {
+  var crew = Client(), acknowledged = List<Int>()
+  for first in 0..max_reports by batch_size {
+    replies = crew.ask(List.filled_by(batch_size, i => spread.report(first + i)))
+    for i, reply in replies {
+      match reply {
+        "OK" => acknowledged.push(first + i)
+        "RETRY unavailable" => {}
+        else => panic("{spread.report(first + i)} got {reply}")
+      }
+    }
+
+    latest = acknowledged.last() else panic("no report was acknowledged")
+    crew.check([spread.read_back(latest), (spread.report(latest), "OK")])
+    if latest < first { return Filled { acknowledged, refused: first } }
+  }
+
+  panic("the server's memory never filled")
+}
+
+fn check_heights(spread: Spread, acknowledged: [Int]) {
+  var planner = Client()
+  for batch in acknowledged.chunks(batch_size) {
+    planner.check(batch.map(n => spread.read_back(n)))
+  }
+}
+
+fn check_full_server(spread: Spread) {
+  first = start_server(memory: "32M")
+  Filled { acknowledged, refused } = fill(spread)
+  if acknowledged.size < min_reports { panic("only {acknowledged.size} reports were taken") }
+  check_heights(spread, acknowledged)
+  kill_server(first)
+
+  // A full server can still load its log, and save a snapshot as it stops.
+  second = start_server(memory: "32M")
+  check_heights(spread, acknowledged)
+  stop_server(second)
+
+  // With more memory, it takes the report that it refused.
+  third = start_server(memory: "128M")
+  converse([(spread.report(refused), "OK"), spread.read_back(refused)])
+  check_heights(spread, acknowledged)
+  stop_server(third)
+}
+
+fn main() {
+  for spread in Spread.all {
+    check_full_server(spread)
+    io.remove_tree("data")
+  }
+}
