@@ -4,6 +4,7 @@
 - **Does a path clear a height that an obstacle exactly reaches?** We say no, which is the safer answer. So no path clears a height of 0.
 - **Should a question about a path that nobody has reported on be refused?** The spec gives zero for a stretch with no obstacle, so we answer it. But then a misspelled name looks like a clear path. To make that rarer, names ignore case.
 - **Who may report?** The spec has no sign-in, so anyone who can reach the port may. Since heights never fall, a mistaken report, such as 185 for 18.5, can't be taken back.
+- **Should a number such as `1e2` or `.5` be refused?** We accept any spelling that README.md gives, since a laptop's software may print numbers that way, and its value is never in doubt. But a crew that types `1e2` for 12 then reports 100 meters, for good.
 
 ## Rules that must always hold
 1. A stored height only ever rises. A lower or repeated report leaves it as it was, and no report touches another spot or another path.

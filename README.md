@@ -26,7 +26,8 @@ Each request is one line, and gets one line in reply. You can send many without 
 | `CLEARS path height` | `YES` if the tallest on the whole path is below that height, and otherwise `NO` |
 
 - A path's name is 1 to 64 ASCII letters, digits, dashes, underscores or dots. Names and commands ignore case, and a path needs no setting up.
-- Numbers are in meters, with up to three decimals. A spot is 0 to 1000000 from the west end, and a height is 0 to 10000.
+- Numbers are in meters. A spot is 0 to 1000000 from the west end, and a height is 0 to 10000.
+- A number is ASCII digits, and may have a sign, a decimal point and an exponent of up to three digits. Its value has to be a whole number of millimeters, so there can only be zeros after the third decimal place. `+5`, `.5`, `5.`, `1e2` and `1.5000000` are accepted, and `1.5001`, `1e-4`, `18,5`, `1_000` and `5m` are refused. A reply has the plain form, such as `0.5` or `100`.
 - `ERR …` says what's wrong with a line, which changed nothing. After an unknown command or a line of over 1024 bytes, the server also closes the connection.
 - `RETRY …` means that the server is short of room or its disk is failing. After that, or a lost connection, a report may or may not have been saved. Send it again, which is always safe.
 

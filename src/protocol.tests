@@ -10,6 +10,48 @@ test "a report can be at either limit" {
     == :execute(Report { path: longest, spot: 1_000_000, height: 10_000 })
 }
 
+// Reads `word` in each place where a line has a number.
+fn expect_read_as(word: Str, number: Height) {
+  expect parse("REPORT a {word} {word}")
+    == :execute(Report { path: "a", spot: number, height: number })
+  expect parse("TALLEST a {word} {word}")
+    == :look_up(:tallest("a", Stretch { from: number, to: number }))
+  expect parse("CLEARS a {word}") == :look_up(:clears("a", number))
+}
+
+test "a number can have a sign, a bare point, extra zeros or an exponent" {
+  for word in ["5", "+5", "5.", "005", "5.0000000"] { expect_read_as(word, 5) }
+  for word in [".5", "+.5", "0.500", "5e-1"] { expect_read_as(word, 0.5) }
+  for word in ["1e2", "1E2", "1e+2", "1e002", ".1e3"] { expect_read_as(word, 100) }
+  for word in ["0", "-0", "-0.000", "0e999"] { expect_read_as(word, 0) }
+  for word in ["1.5000000", "15e-1", "0.00015e4"] { expect_read_as(word, 1.5) }
+  for word in ["0.001", "1e-3"] { expect_read_as(word, 0.001) }
+  expect_read_as("010", 10)  // It isn't octal.
+}
+
+test "a number is refused if it's written any other way, or isn't whole millimeters" {
+  malformed = [".", "+", "++5", "5+", "1.2.3", "e2", "1e", "1e1.5", "1e0002"]
+  other_notations = ["1,000", "18,5", "1_000", "0x10", "1/2", "5m", "inf", "nan", "５", "−0"]
+  too_fine = ["1.5000001", "0.0005", "1e-4", "1e-999"]
+  wrapping = ["18446744073709551.621", "18446744073709551621"]  // 2^64 + 5, in mm and in meters
+  for word in [malformed[..], other_notations[..], too_fine[..], wrapping[..]].flat_map(
+    words => words
+  ) {
+    expect parse("REPORT a {word} 1") fails :spot
+    expect parse("REPORT a 1 {word}") fails :height
+    expect parse("TALLEST a {word} 1000000") fails :spot
+    expect parse("TALLEST a 0 {word}") fails :spot
+    expect parse("CLEARS a {word}") fails :height
+  }
+}
+
+test "any request is read as it was written" (report: Report, stretch: Stretch) {
+  Report { path, spot, height } = copy report
+  expect parse("REPORT {path} {spot} {height}") == :execute(report)
+  expect parse("TALLEST {path} {stretch.from} {stretch.to}") == :look_up(:tallest(path, stretch))
+  expect parse("CLEARS {path} {height}") == :look_up(:clears(path, height))
+}
+
 test "a bad report is told what's wrong with it" {
   expect parse(each("REPORT", "REPORT a 1", "REPORT a 1 2 m")) fails :report_usage
   expect parse("REPORT {each("a/b", "é", "a".repeat(65))} 1 2") fails :path
@@ -27,6 +69,12 @@ test "a bad question is told what's wrong with it" {
 
 test "any bytes are either read or refused" (rest: List<u8>) {
   _ = parse(concat([each("", "REPORT ", "REPORT a 1 ", "TALLEST a ", "CLEARS "), rest])) catch _ {}
+}
+
+test "a height in a reply is written plainly" {
+  heights: List<Height> = [0, 0.001, 0.5, 18.25, 100, 10_000]
+  expect heights.map(height => format_reply(:looked_up(:tallest(height))))
+    == ["HEIGHT 0", "HEIGHT 0.001", "HEIGHT 0.5", "HEIGHT 18.25", "HEIGHT 100", "HEIGHT 10000"]
 }
 
 test "a height in a reply reads back exactly" (height: Height) {
