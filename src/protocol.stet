@@ -17,7 +17,36 @@ pub table Mistake | reply: Str {
   stretch         | "ERR stretch: give the west end first"
 }
 
+// Whether the line's words ask for exactly this request. std says what a number's spelling means.
+spec fn asks_for(line: [u8], request: Request) -> Bool {
+  words = line.utf8_lossy().lower_ascii().word_list()
+  match request {
+    :execute(report) => words.size == 4
+      and words[0] == "report"
+      and words[1] == report.path
+      and Meters.read(words[2]) == report.spot
+      and Meters.read(words[3]) == report.height
+    :look_up(:tallest(path, stretch)) => words.size == 4
+      and words[0] == "tallest"
+      and words[1] == path
+      and Meters.read(words[2]) == stretch.from
+      and Meters.read(words[3]) == stretch.to
+    :look_up(:clears(path, height)) => words.size == 3
+      and words[0] == "clears"
+      and words[1] == path
+      and Meters.read(words[2]) == height
+  }
+}
+
 pub fn parse(line: [u8]) -> Request fails Mistake {
+  // A line is never taken for a request that it doesn't ask for.
+  claim if succeeds { asks_for(line, result) }
+
+  // A line that asks for a valid request is never refused.
+  claim every request: Request {
+    if asks_for(line, request) { succeeds }
+  }
+
   claim never panics
 
   text = line.utf8_lossy().lower_ascii()
@@ -55,6 +84,13 @@ fn parse_stretch(from_word: Str, to_word: Str) -> Stretch {
 }
 
 pub fn format_reply(reply: Reply) -> Text {
+  // OK is said exactly when the engine recorded the report or already had it.
+  claim (result == "OK") == (reply is :answered(_) | :refused(_))
+
+  // A planner is told YES or NO exactly when the survey said so.
+  claim (result == "YES") == (reply is :looked_up(:clears(true)))
+  claim (result == "NO") == (reply is :looked_up(:clears(false)))
+
   match reply {
     :answered(_) | :refused(_) => "OK"
     :looked_up(:tallest(height)) => "HEIGHT {height.text().without_trailing_zeros()}"
