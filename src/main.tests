@@ -221,6 +221,17 @@ test "heights are kept through any kind of restart" {
   })
 }
 
+test "heights are kept in the folder that --data names" {
+  with_server(() => {
+    expect send("crew", "REPORT ridge 340 18.5") == "OK"
+    for (folder, stored) in [("other", "0"), ("data", "18.5")] {
+      send_sigterm()
+      start(["--listen", "127.0.0.1:8090", "--data", folder])
+      expect send("planner-{folder}", "TALLEST ridge 340 340") == "HEIGHT {stored}"
+    }
+  })
+}
+
 test "a resent report isn't saved again" {
   with_server(() => {
     expect send("crew", "REPORT ridge 340 18.5") == "OK"
