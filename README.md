@@ -32,18 +32,41 @@ Each request is one line, and gets one line in reply. You can send many without 
 - `RETRY …` means that the server is short of room or its disk is failing. After that, or a lost connection, a report may or may not have been saved. Send it again, which is always safe.
 
 ## What's proved
-These hold for the heights in memory, for every report and question:
-- A report leaves its spot with the higher of the stored and the reported height, and changes no other spot or path. So heights never fall, and a lower or repeated report changes none.
+**Heights and answers,** in memory:
+- The step that the log runs for a report leaves its spot with the higher of the stored and the reported height, and changes no other spot or path. So a lower or repeated report changes no height. No method of the survey lowers one.
 - The tallest over a stretch is the greatest stored height inside it, or zero if there's none.
 - A path is called clear exactly when its tallest is below the height that was asked about.
 - A report is skipped as already known exactly when its spot has at least that height.
 
+**Snapshots:**
+- A snapshot's rows have every stored height, and none that's higher than what's stored. Loading those rows gives back exactly the same heights.
+- A row or a logged report is read from its bytes as it was written.
+
+These stop at the rows. Writing them to disk, handing them back at a start and replacing the old log are the work of Stet's `state_machine`, and are only tested here.
+
+**Lines and replies:**
+- A line is only read as a request if it has that command, path and numbers, and a line that spells a valid request is never refused by the parser. What a number's spelling means is left to Stet's `Decimal.read`.
+- The reply is `OK` exactly when the engine says that it recorded the report or already had it, and `YES` or `NO` exactly when it gives that answer.
+- Parsing a line, recording or skipping a report and answering a question can't panic, as long as memory and the stack don't run out.
+
+These stop at one line and one reply. Splitting the input into lines, passing them to the engine and sending the replies in order are only tested.
+
 ## What's only tested
-- Reading lines, and wording the replies.
+In simulation:
 - That answers to crews and planners who act at once fit some sequential order, so that each reflects the reports acknowledged before it.
-- That acknowledged reports outlast restarts, crashes, power failures and bad disks, in simulation. A script also kills the built server after 200 crews have reported at once.
+- That acknowledged reports outlast restarts, crashes, power failures and bad disks, even in the middle of compacting the log.
+- The three timeouts, the limit on a line's length, and turning away HTTP and TLS.
+
+In plain tests:
+- Which spellings of a number are accepted, the height in a `HEIGHT` reply, and which `ERR` a bad line gets.
+- That a path's tree stays shallow, so that the stack doesn't run out.
+
+On the built server, by the scripts in test/:
+- 200 crews report at once, and their heights outlast a kill and a shutdown.
+- With its memory full, it says `RETRY` to new reports, still answers questions and resends, and restarts with every acknowledged height.
+- With no room for another connection, it tells a new client to retry and keeps serving the others.
 
 All heights are held in memory. In a trial by hand, 5 million spots took 300 MB and 22 seconds to report. At that size, replies pause for about a second whenever the log is compacted.
 
 ## The code
-In src/, **main.stet** starts the server, **talk.stet** handles each connection, and **protocol.stet** reads and writes lines. **state.stet** keeps the log, **survey.stet** has the rules for reports and questions, **profile.stet** has the tree for one path, and **units.stet** has the names and measures.
+In src/, **main.stet** starts the server, **talk.stet** handles each connection, and **protocol.stet** reads and writes lines. **state.stet** keeps the log, **survey.stet** has the rules for reports and questions, **snapshot.stet** turns the survey into rows and back, **profile.stet** has the tree for one path, and **units.stet** has the names and measures.
