@@ -303,7 +303,7 @@ test "whatever fails, a report that's resent until it's acknowledged is kept" {
   })
 }
 
-// The restarted server reads the report back from its log, though it never reached the disk.
+// The server has time to cut the report from its log before it's killed.
 test "a resend isn't acknowledged on the strength of a report whose sync failed" {
   with_server(() => {
     expect send("earlier", "REPORT ridge 340 5") == "OK"
@@ -323,6 +323,42 @@ test "a resend isn't acknowledged on the strength of a report whose sync failed"
     start([])
     stored = send("planner", "TALLEST ridge 340 340")
     expect stored == "HEIGHT 9" or (stored == "HEIGHT 5" and reply != "OK")
+  })
+}
+
+// For each of the first `count` whole meters of the ridge, whether it has a height of 9.
+fn read_ridge(connection: Str, count: Int) -> List<Bool> {
+  answers = send(connection, List.filled_by(count, i => "TALLEST ridge {i} {i}").join("\n")).lines()
+  expect answers.size == count and answers.all(answer => answer is "HEIGHT 0" | "HEIGHT 9")
+  answers.map(answer => answer == "HEIGHT 9")
+}
+
+// Here it can't cut the log. So the restarted server reads the reports back from the system's
+// cache, though they never reached the disk, and on a full disk it can't write them again.
+test "a resend isn't acknowledged on the strength of a log that's only in the cache" {
+  with_server(() => {
+    count = 250  // A start rewrites the log's last block, so this has to fill more than one.
+    backlog = List.filled_by(count, i => "REPORT ridge {i} 9").join("\n")
+    expect send("crew", "REPORT lake 340 5") == "OK"
+    set_disk_fault(:error)
+    for _ in 0..2 { Disk.truncate_and_reopen.answer_next(:failed(:other)) }
+    expect write_bytes("crew", "{backlog}\n", 2ms).bytes().is_empty()
+    kill()
+
+    fault: scenarios.DiskFault = each(:full, :ok)
+    set_disk_fault(fault)
+    start([])
+    expect send("planner", "TALLEST ridge 0 0") == "HEIGHT 9"
+    acknowledged = send("reconnected", backlog).lines().map(reply => reply == "OK")
+    if fault is :ok { expect acknowledged == List.filled(count, true) }
+
+    power_loss()
+    set_disk_fault(:ok)
+    start([])
+    stored = read_ridge("auditor", count)
+    lost = List.filled_by(count, i => i).filter(i => acknowledged[i] and not stored[i])
+    expect lost.size == 0
+    expect send("auditor", "TALLEST lake 340 340") == "HEIGHT 5"
   })
 }
 
