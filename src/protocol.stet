@@ -84,8 +84,9 @@ fn parse_stretch(from_word: Str, to_word: Str) -> Stretch {
 }
 
 pub fn format_reply(reply: Reply) -> Text {
-  // OK is said exactly when the engine recorded the report or already had it.
-  claim (result == "OK") == (reply is :answered(_) | :refused(_))
+  // OK is said exactly when the engine has logged this very report, which is the only reply that
+  // vouches for the disk. A height that's in memory may have been loaded from the system's cache.
+  claim (result == "OK") == (reply is :answered(_))
 
   // A planner is told YES or NO exactly when the survey said so.
   claim (result == "YES") == (reply is :looked_up(:clears(true)))
