@@ -20,4 +20,4 @@
 - A line ends with LF or CR LF. A blank one gets no reply, and one that's unfinished when the connection closes is dropped.
 - A connection is closed after 30 minutes of silence, or one minute in the middle of a line. It's also closed if it leaves the server waiting a minute to send, so a crew with a huge backlog has to read replies as it goes.
 - A connection that begins as HTTP or TLS is closed with no reply, so that a web page can't send reports. If its first line passes 1024 bytes before that can be told, it's closed with `ERR line too long`, like any other.
-- No client has a quota. When the disk or memory is nearly full, reports that would raise a height get `RETRY`, and questions are still answered.
+- No client has a quota. When the disk or memory is nearly full, every report gets `RETRY`, even a resend, and questions are still answered.

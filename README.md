@@ -36,7 +36,6 @@ Each request is one line, and gets one line in reply. You can send many without 
 - The step that the log runs for a report leaves its spot with the higher of the stored and the reported height, and changes no other spot or path. So a lower or repeated report changes no height. No method of the survey lowers one.
 - The tallest over a stretch is the greatest stored height inside it, or zero if there's none.
 - A path is called clear exactly when its tallest is below the height that was asked about.
-- A report is skipped as already known exactly when its spot has at least that height.
 
 **Snapshots:**
 - A snapshot's rows have every stored height, and none that's higher than what's stored. Loading those rows gives back exactly the same heights.
@@ -46,8 +45,8 @@ These stop at the rows. Writing them to disk, handing them back at a start and r
 
 **Lines and replies:**
 - A line is only read as a request if it has that command, path and numbers, and a line that spells a valid request is never refused by the parser. What a number's spelling means is left to Stet's `Decimal.read`.
-- The reply is `OK` exactly when the engine says that it recorded the report or already had it, and `YES` or `NO` exactly when it gives that answer.
-- Parsing a line, recording or skipping a report and answering a question can't panic, as long as memory and the stack don't run out.
+- The reply is `OK` exactly when the engine says that it saved that very report, and `YES` or `NO` exactly when it gives that answer.
+- Parsing a line, recording a report and answering a question can't panic, as long as memory and the stack don't run out.
 
 These stop at one line and one reply. Splitting the input into lines, passing them to the engine and sending the replies in order are only tested.
 
@@ -63,7 +62,7 @@ In plain tests:
 
 On the built server, by the scripts in test/:
 - 200 crews report at once, and their heights outlast a kill and a shutdown.
-- With its memory full, it says `RETRY` to new reports, still answers questions and resends, and restarts with every acknowledged height.
+- With its memory full, it says `RETRY` to reports, still answers questions, and restarts with every acknowledged height.
 - With no room for another connection, it tells a new client to retry and keeps serving the others.
 
 All heights are held in memory. In a trial by hand, 5 million spots took 300 MB and 22 seconds to report. At that size, replies pause for about a second whenever the log is compacted.

@@ -232,15 +232,16 @@ test "heights are kept in the folder that --data names" {
   })
 }
 
-test "a resent report isn't saved again" {
+test "a resent report changes no height, even when the log is run again" {
   with_server(() => {
     expect send("crew", "REPORT ridge 340 18.5") == "OK"
-    writes = count_writes_containing("ridge")
-    expect writes > 0
-
     close("crew")
     expect send("crew", "REPORT ridge 340 18.5\nREPORT ridge 340 3") == "OK\nOK"
-    expect count_writes_containing("ridge") == writes
+    expect send("planner", "TALLEST ridge 0 900") == "HEIGHT 18.5"
+
+    kill()
+    start([])
+    expect send("auditor", "TALLEST ridge 0 900") == "HEIGHT 18.5"
   })
 }
 
@@ -250,6 +251,7 @@ test "a report that can't be saved is neither acknowledged nor seen, even if it'
     set_disk_fault(:full)
     expect send("crew", "REPORT ridge 340 9\nREPORT ridge 340 9")
       == "RETRY unavailable\nRETRY unavailable"
+    expect send("crew", "REPORT ridge 340 5") == "RETRY unavailable"  // A resend needs room too.
     expect send("planner", "TALLEST ridge 0 900") == "HEIGHT 5"
 
     set_disk_fault(:ok)
@@ -274,7 +276,6 @@ test "a shutdown waits for a report that's being saved" {
   })
 }
 
-// One crew's report is never logged, since the other's is the same. Its OK still has to be safe.
 test "whatever fails, a report that either of two crews saw acknowledged is kept" {
   with_server(() => {
     expect send("earlier", "REPORT ridge 340 5") == "OK"

@@ -84,8 +84,7 @@ fn parse_stretch(from_word: Str, to_word: Str) -> Stretch {
 }
 
 pub fn format_reply(reply: Reply) -> Text {
-  // OK is said exactly when the engine has logged this very report, which is the only reply that
-  // vouches for the disk. A height that's in memory may have been loaded from the system's cache.
+  // OK is said exactly when the engine has saved this very report in its log.
   claim (result == "OK") == (reply is :answered(_))
 
   // A planner is told YES or NO exactly when the survey said so.
@@ -93,10 +92,10 @@ pub fn format_reply(reply: Reply) -> Text {
   claim (result == "NO") == (reply is :looked_up(:clears(false)))
 
   match reply {
-    :answered(_) | :refused(_) => "OK"
+    :answered(_) => "OK"
     :looked_up(:tallest(height)) => "HEIGHT {height.text().without_trailing_zeros()}"
     :looked_up(:clears(true)) => "YES"
     :looked_up(:clears(false)) => "NO"
-    :failed(_) => "RETRY unavailable"
+    :refused(_) | :failed(_) => "RETRY unavailable"
   }
 }

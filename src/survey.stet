@@ -84,9 +84,3 @@ pub fn Survey.answer(self, question: Question) -> Answer {
     :clears(path, height) => :clears(@clears(path, height))
   }
 }
-
-pub fn Survey.is_raised_by(self, report: Report) -> Bool {
-  claim result == (report.height > @height_at(report.path, report.spot))
-
-  report.height > @tallest(report.path, Stretch { from: report.spot, to: report.spot })
-}

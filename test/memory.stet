@@ -32,7 +32,7 @@ fn height(n: Int) -> Int { n % 9999 + 1 }
 
 type Filled { acknowledged: List<Int>, refused: Int }
 
-// Reports until a whole batch is told to retry. Questions and resends have to work throughout.
+// Reports until a whole batch is told to retry. Questions have to work throughout.
 fn fill(spread: Spread) -> Filled {
   var crew = Client(), acknowledged = List<Int>()
   for first in 0..max_reports by batch_size {
@@ -46,7 +46,7 @@ fn fill(spread: Spread) -> Filled {
     }
 
     latest = acknowledged.last() else panic("no report was acknowledged")
-    crew.check([spread.read_back(latest), (spread.report(latest), "OK")])
+    crew.check([spread.read_back(latest)])
     if latest < first { return Filled { acknowledged, refused: first } }
   }
 
@@ -72,9 +72,10 @@ fn check_full_server(spread: Spread) {
   check_heights(spread, acknowledged)
   stop_server(second)
 
-  // With more memory, it takes the report that it refused.
+  // With more memory, it takes the report that it refused, and a resend.
   third = start_server(memory: "128M")
   converse([(spread.report(refused), "OK"), spread.read_back(refused)])
+  converse([(spread.report(acknowledged[0]), "OK")])
   check_heights(spread, acknowledged)
   stop_server(third)
 }
