@@ -261,6 +261,16 @@ test "a report that can't be saved is neither acknowledged nor seen, even if it'
   })
 }
 
+test "each line of a batch gets its own reply, when only some of them can be run" {
+  with_server(() => {
+    expect send("crew", "REPORT ridge 340 5") == "OK"
+    set_disk_fault(:full)
+    lines = ["REPORT ridge 340 9", "TALLEST ridge 0 900", "REPORT lake 1 9", "CLEARS lake 9"]
+    expect send("crew", lines.join("\n")).lines()
+      == ["RETRY unavailable", "HEIGHT 5", "RETRY unavailable", "YES"]
+  })
+}
+
 test "a shutdown waits for a report that's being saved" {
   with_server(() => {
     expect send("crew", "REPORT ridge 340 5") == "OK"
@@ -360,6 +370,32 @@ test "a resend isn't acknowledged on the strength of a log that's only in the ca
     lost = List.filled_by(count, i => i).filter(i => acknowledged[i] and not stored[i])
     expect lost.size == 0
     expect send("auditor", "TALLEST lake 340 340") == "HEIGHT 5"
+  })
+}
+
+test "whatever fails, two crews' backlogs keep what was acknowledged, and a resend finishes them" {
+  with_server(() => {
+    count = 300  // This is more than one batch.
+    reports = List.filled_by(count, i => "REPORT ridge {i} 9")
+    backlogs = [reports.join("\n"), reports.reversed().join("\n")]
+    expect send("earlier", "REPORT lake 340 5") == "OK"
+    received = simulate(() => tasks.map_index(2, i => send("crew-{i}", backlogs[i])))
+    eastward = received[0].lines()
+    westward = received[1].lines()
+
+    power_loss()
+    start([])
+    stored = read_ridge("planner", count)
+    for i, reply in eastward { expect reply != "OK" or stored[i] }
+    for i, reply in westward { expect reply != "OK" or stored[count - 1 - i] }
+
+    unacknowledged = List.filled_by(count, i => i).filter(i => eastward.get(i) != "OK")
+    if not unacknowledged.is_empty() {
+      resent = send("reconnected", unacknowledged.map(i => reports[i]).join("\n"))
+      expect resent.lines() == List.filled(unacknowledged.size, "OK")
+    }
+
+    expect read_ridge("auditor", count) == List.filled(count, true)
   })
 }
 
