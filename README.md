@@ -45,7 +45,7 @@ These stop at the rows. Writing them to disk, handing them back at a start and r
 
 **Lines and replies:**
 - A line is only read as a request if it has that command, path and numbers, and a line that spells a valid request is never refused by the parser. What a number's spelling means is left to Stet's `Decimal.read`.
-- The reply is `OK` exactly when the engine says that it saved that very report, and `YES` or `NO` exactly when it gives that answer.
+- The reply is `OK` exactly when the engine says that it saved that very report, and `YES` or `NO` exactly when it gives that answer. When the engine fails, the reply is `RETRY`.
 - Parsing a line, recording a report and answering a question can't panic, as long as memory and the stack don't run out.
 
 These stop at one line and one reply. Splitting the input into lines, passing them to the engine and sending the replies in order are only tested.

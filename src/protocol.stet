@@ -91,6 +91,9 @@ pub fn format_reply(reply: Reply) -> Text {
   claim (result == "YES") == (reply is :looked_up(:clears(true)))
   claim (result == "NO") == (reply is :looked_up(:clears(false)))
 
+  // A request that failed is told to retry, and is never given a height.
+  claim if reply is :failed(_) { result.starts_with("RETRY ") }
+
   match reply {
     :answered(_) => "OK"
     :looked_up(:tallest(height)) => "HEIGHT {height.text().without_trailing_zeros()}"
