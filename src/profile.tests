@@ -36,6 +36,18 @@ test "a crew that walks from one end doesn't make the tree deep" {
   expect profile.root.depth() <= 31
 }
 
+test "the tree stays shallow wherever a crew starts, and whichever way it walks" (start: Spot) {
+  direction = each(1, -1)
+  var profile = Profile.new()
+  for step in 0..200 {
+    spot = Spot.of(units.Meters.units(start.units + direction * step)) else break
+    profile.raise(spot, 1)
+    profile.raise(spot, 2)
+  }
+
+  expect profile.root.depth() <= 31
+}
+
 test "a walk gives each reported spot once, with its highest report" (reports: List<(u8, Height)>) {
   spacing = each(1, 3_900_000)  // in one corner of the tree, or all over it
   var profile = Profile.new(), highest = Map<Spot, Height>()
