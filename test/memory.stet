@@ -72,12 +72,17 @@ fn check_full_server(spread: Spread) {
   check_heights(spread, acknowledged)
   stop_server(second)
 
+  // That snapshot loads in the same memory.
+  third = start_server(memory: "32M")
+  check_heights(spread, acknowledged)
+  stop_server(third)
+
   // With more memory, it takes the report that it refused, and a resend.
-  third = start_server(memory: "128M")
+  fourth = start_server(memory: "128M")
   converse([(spread.report(refused), "OK"), spread.read_back(refused)])
   converse([(spread.report(acknowledged[0]), "OK")])
   check_heights(spread, acknowledged)
-  stop_server(third)
+  stop_server(fourth)
 }
 
 fn main() {
