@@ -435,7 +435,8 @@ type Call = concurrency_check.Call<Step, Text>
 fn run_client(name: Str, steps: [Step]) -> List<Call> {
   timing = concurrency_check.Timing { gaps: [0s, 1ms, 150ms] }
   steps.map(step => concurrency_check.call_or_unknown(step, timing, sent => {
-    reply = send(name, sent.line())
+    // A simulation may cancel this task, and a scene can't go on once one of its steps is canceled.
+    reply = tasks.uncanceled(forever, () => send(name, sent.line()))
     if reply.is_empty() or reply.starts_with("RETRY") {
       close(name)
       return none
