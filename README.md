@@ -16,8 +16,10 @@ That prints `OK`, `OK`, `HEIGHT 18.5` and `NO`.
 
 There's no sign-in or encryption, and a report can't be taken back, so only let crews and planners reach the port. Stop the server with SIGTERM. After a crash, start and stop the same build once before you upgrade it.
 
+Once there's data, set `DATA_THERE=1`. Otherwise a mistyped `--data` starts an empty survey, in which every path is clear. If the server shares its machine, give it a memory limit, as in `STET_MEMORY=2G`.
+
 ## The protocol
-Each request is one line, and gets one line in reply. You can send many without waiting, and they're run and answered in order.
+Each request is one line, and gets one line in reply. You can send many without waiting, and they're run and answered in order. Read the replies as you go if you send more than a few thousand, or both ends can end up waiting, until the server cuts you off after a minute.
 
 | Request | Reply |
 |-|-|
@@ -37,6 +39,8 @@ Each request is one line, and gets one line in reply. You can send many without 
 - The tallest over a stretch is the greatest stored height inside it, or zero if there's none.
 - A path is called clear exactly when its tallest is below the height that was asked about.
 
+That the engine puts each question to this code is only tested.
+
 **Snapshots:**
 - A snapshot's rows have every stored height, and none that's higher than what's stored. Loading those rows gives back exactly the same heights.
 - A row or a logged report is read from its bytes as it was written.
@@ -44,7 +48,7 @@ Each request is one line, and gets one line in reply. You can send many without 
 These stop at the rows. Writing them to disk, handing them back at a start and replacing the old log are the work of Stet's `state_machine`, and are only tested here.
 
 **Lines and replies:**
-- A line is only read as a request if it has that command, path and numbers, and a line that spells a valid request is never refused by the parser. What a number's spelling means is left to Stet's `Decimal.read`.
+- A line is only read as a request if it has that command, path and numbers, and a line that spells a valid request is never refused by the parser. The limits that make a request valid are only tested, and what a number's spelling means is left to Stet's `Decimal.read`.
 - The reply is `OK` exactly when the engine says that it saved that very report, and `YES` or `NO` exactly when it gives that answer. When the engine fails, the reply is `RETRY`.
 - Parsing a line, recording a report and answering a question can't panic, as long as memory and the stack don't run out.
 
@@ -53,7 +57,8 @@ These stop at one line and one reply. Splitting the input into lines, passing th
 ## What's only tested
 In simulation:
 - That answers to crews and planners who act at once fit some sequential order, so that each reflects the reports acknowledged before it.
-- That acknowledged reports outlast restarts, crashes, power failures and bad disks, even in the middle of compacting the log.
+- That acknowledged reports outlast restarts, crashes, power failures and bad disks, even in the middle of a backlog or of compacting the log.
+- That each line of a batch gets its own reply, even if only some of them fail.
 - The three timeouts, the limit on a line's length, and turning away HTTP and TLS.
 
 In plain tests:
