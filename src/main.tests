@@ -374,6 +374,7 @@ test "a resend isn't acknowledged on the strength of a log that's only in the ca
 }
 
 test "whatever fails, two crews' backlogs keep what was acknowledged, and a resend finishes them" {
+  set_time_limit(120s)
   with_server(() => {
     count = 300  // This is more than one batch.
     reports = List.filled_by(count, i => "REPORT ridge {i} 9")
