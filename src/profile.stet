@@ -25,6 +25,10 @@ fn Span.middle(self) -> u32 { u32((Int(@start) + @end) / 2) }
 fn Span.west(self) -> Span { Span { start: @start, end: @middle() } }
 fn Span.east(self) -> Span { Span { start: @middle(), end: @end } }
 
+fn Span.misses(self, stretch: Stretch) -> Bool {
+  stretch.to.units < @start or @end <= stretch.from.units
+}
+
 pub type Profile { root: Tree = :empty }
   claim @root.is_well_formed(whole_path)
 
@@ -56,20 +60,22 @@ pub fn Profile.tallest(self, stretch: Stretch) -> Height {
   @root.tallest(whole_path, stretch)
 }
 
-// Each reported spot with its height, in the order that `walk` gives them.
-pub spec fn Profile.spots(self) -> [(Spot, Height)] {
-  claim every item in result { item.1 <= @height_at(item.0) }
+// Each reported spot in the stretch with its height, in the order that `walk` gives them.
+pub spec fn Profile.spots(self, stretch: Stretch) -> [(Spot, Height)] {
+  claim every item in result { stretch.has(item.0) and item.1 <= @height_at(item.0) }
   claim every spot: Spot {
-    @height_at(spot) == 0 or result.has((spot, @height_at(spot)))
+    if stretch.has(spot) {
+      @height_at(spot) == 0 or result.has((spot, @height_at(spot)))
+    }
   }
 
-  @root.spots()
+  @root.spots(stretch)
 }
 
-pub fn Profile.walk(self) -> Walk {
-  claim result.remaining() == @spots()
+pub fn Profile.walk(self, stretch: Stretch) -> Walk {
+  claim result.remaining() == @spots(stretch)
 
-  Walk { pending: [@root] }
+  Walk { stretch, pending: [Branch { tree: @root, span: whole_path }] }
 }
 
 // This looks through the whole tree, so it doesn't depend on where a spot ought to be.
@@ -159,32 +165,38 @@ fn Tree.tallest(self, span: Span, stretch: Stretch) -> Height {
   proof is_bounded(self, span)
   proof reaches_top(self, span)
   :node(node) = self else return 0
-  if stretch.to.units < span.start or span.end <= stretch.from.units { return 0 }
+  if span.misses(stretch) { return 0 }
   if stretch.from.units <= span.start and span.end <= stretch.to.units + 1 { return node.tallest }
 
   below = max(node.west.tallest(span.west(), stretch), node.east.tallest(span.east(), stretch))
   if stretch.from <= node.spot <= stretch.to { max(node.height, below) } else { below }
 }
 
-spec fn Tree.spots(self) -> [(Spot, Height)] {
-  claim every item in result { item.1 <= @height_at(item.0) }
+spec fn Tree.spots(self, stretch: Stretch) -> [(Spot, Height)] {
+  claim every item in result { stretch.has(item.0) and item.1 <= @height_at(item.0) }
   claim every spot: Spot {
-    @height_at(spot) == 0 or result.has((spot, @height_at(spot)))
+    if stretch.has(spot) {
+      @height_at(spot) == 0 or result.has((spot, @height_at(spot)))
+    }
   }
 
   :node(node) = self else return []
-  [(node.spot, node.height)] + node.west.spots() + node.east.spots()
+  below = node.west.spots(stretch) + node.east.spots(stretch)
+  if stretch.has(node.spot) { [(node.spot, node.height)] + below } else { below }
 }
 
-// Goes through a path's spots without listing them, since there may be no memory to spare. Each
+type Branch { tree: read Tree, span: Span }
+  claim @tree.is_well_formed(@span)
+
+// Goes through a stretch's spots without listing them, since there may be no memory to spare. Each
 // node comes before those below it, so reporting them in this order builds the same tree.
-pub type Walk { pending: List<read Tree> }
+pub type Walk { stretch: Stretch, pending: List<Branch> }
 
-pub spec fn Walk.remaining(self) -> [(Spot, Height)] { stacked_spots(@pending) }
+pub spec fn Walk.remaining(self) -> [(Spot, Height)] { stacked_spots(@pending, @stretch) }
 
-spec fn stacked_spots(trees: [read Tree]) -> [(Spot, Height)] {
-  top = trees.last() else return []
-  top.spots() + stacked_spots(trees[..trees.size - 1])
+spec fn stacked_spots(branches: [Branch], stretch: Stretch) -> [(Spot, Height)] {
+  top = branches.last() else return []
+  top.tree.spots(stretch) + stacked_spots(branches[..branches.size - 1], stretch)
 }
 
 pub Walk is Iterator {
@@ -195,13 +207,13 @@ pub Walk is Iterator {
       (old self).remaining().is_empty() and @remaining().is_empty()
     }
 
-    while @pending.pop() is some(tree) {
+    while @pending.pop() is some(branch) {
       invariant @remaining() == (old self).remaining()
 
-      if tree is :node(node) {
-        @pending.push(node.east)
-        @pending.push(node.west)
-        return (node.spot, node.height)
+      if branch.tree is :node(node) and not branch.span.misses(@stretch) {
+        @pending.push(Branch { tree: node.east, span: branch.span.east() })
+        @pending.push(Branch { tree: node.west, span: branch.span.west() })
+        if @stretch.from <= node.spot <= @stretch.to { return (node.spot, node.height) }
       }
     }
 

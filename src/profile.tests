@@ -57,7 +57,20 @@ test "a walk gives each reported spot once, with its highest report" (reports: L
     highest[spot] = max(highest.get(spot) else 0, height)
   }
 
-  walked = profile.walk().list()
+  walked = profile.walk(units.everywhere).list()
   expect walked.size == highest.size
   expect Map.of_pairs(walked) == highest
+}
+
+test "a walk over a stretch gives just the spots inside it" (posts: List<u8>, a: u8, b: u8) {
+  spacing = each(1, 3_900_000)
+  var profile = Profile.new()
+  for post in posts { profile.raise(millimeters(spacing * post), 0) }
+
+  west = min(a, b)
+  east = max(a, b)
+  stretch = Stretch { from: millimeters(spacing * west), to: millimeters(spacing * east) }
+  inside = Set.of(posts).filter(post => west <= post <= east)
+  expect profile.walk(stretch).map(item => item.0).sorted()
+    == inside.map(post => millimeters(spacing * post)).sorted()
 }

@@ -7,7 +7,7 @@ pub Survey is state_machine.InRows {
 
   fn each_row(self, save: fn(take Report)) {
     for path, profile in @paths {
-      for (spot, height) in profile.walk() { save(Report { path, spot, height }) }
+      for (spot, height) in profile.walk(units.everywhere) { save(Report { path, spot, height }) }
     }
   }
 
@@ -18,8 +18,9 @@ pub Survey is state_machine.InRows {
 // claims can be made about those.
 
 spec fn Survey.rows(self) -> [Report] {
-  @paths.entry_list().flat_map(entry => entry.value.spots()
-    .map(((spot, height)) => Report { path: entry.key, spot, height }))
+  @paths.entry_list()
+    .flat_map(entry => entry.value.spots(units.everywhere)
+      .map(((spot, height)) => Report { path: entry.key, spot, height }))
 }
 
 fn Survey.snapshot(self) -> List<Report> {

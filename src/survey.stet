@@ -64,7 +64,7 @@ fn Survey.tallest(self, path: PathName, stretch: Stretch) -> Height {
 }
 
 fn Survey.clears(self, path: PathName, height: Height) -> Bool {
-  @tallest(path, Stretch { from: 0, to: units.max_spot }) < height
+  @tallest(path, units.everywhere) < height
 }
 
 pub fn Survey.answer(self, question: Question) -> Answer {

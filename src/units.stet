@@ -11,6 +11,8 @@ pub type Spot = Meters where 0 <= it <= max_spot
 // It includes both ends.
 pub data Stretch { from: Spot, to: Spot } where from <= to
 
+pub const everywhere: Stretch = Stretch { from: 0, to: max_spot }
+
 pub spec fn Stretch.has(self, spot: Spot) -> Bool { @from <= spot <= @to }
 
 pub type Height = Meters where 0 <= it <= 10_000
