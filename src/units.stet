@@ -21,3 +21,8 @@ const name_bytes = ascii_set("abcdefghijklmnopqrstuvwxyz0123456789-_.")
 
 // It has no capitals, so that each path has only one spelling.
 pub type PathName = Text where 1 <= it.size <= 64 and it.bytes.all(byte => name_bytes.has(byte))
+
+// Exact to the megahertz.
+pub type Gigahertz = Decimal(3)
+
+pub type Frequency = Gigahertz where 0.1 <= it <= 100
