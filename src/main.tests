@@ -120,6 +120,95 @@ test "a shutdown doesn't wait for an idle client" {
   })
 }
 
+// ## Links
+
+fn expect_replies(connection: Str, exchanges: [(Str, Str)]) {
+  for (request, reply) in exchanges { expect send(connection, request) == reply }
+}
+
+fn report_mesa() {
+  expect send("crew", "REPORT mesa 340 26\nREPORT mesa 2500 21\nREPORT mesa 4600 14")
+    == "OK\nOK\nOK"
+}
+
+test "a link is unsurveyed until its stretch has a report" {
+  with_server(() => {
+    expect send("planner", "SIGHT mesa 0 40 5000 20 5.8") == "UNSURVEYED"
+    report_mesa()
+    expect_replies("planner", [
+      ("SIGHT mesa 0 40 5000 20 5.8", "CLEAR 2500 21 3.807"),
+      ("CLEARS mesa 20", "NO"),
+      ("SIGHT mesa 340.001 40 2499.999 20 5.8", "UNSURVEYED"),
+      ("SIGHT msea 0 40 5000 20 5.8", "UNSURVEYED"),
+    ])
+  })
+}
+
+test "a lower frequency needs more room" {
+  with_server(() => {
+    report_mesa()
+    expect_replies("planner", [("SIGHT mesa 0 40 5000 20 0.9", "BLOCKED 2500 21 -3.616")])
+  })
+}
+
+test "the worst obstacle needn't be the tallest" {
+  with_server(() => {
+    report_mesa()
+    expect_replies("planner", [
+      ("REPORT mesa 4000 23.5", "OK"),
+      ("REPORT mesa 4600 19.25", "OK"),
+      ("REPORT mesa 4000 10", "OK"),
+      ("SIGHT mesa 0 40 5000 20 5.8", "BLOCKED 4000 23.5 -3.596"),
+    ])
+  })
+}
+
+test "an obstacle at an antenna's own spot counts" {
+  with_server(() => {
+    report_mesa()
+    expect_replies("planner", [
+      ("SIGHT mesa 2500 21 3000 60 5.8", "BLOCKED 2500 21 0"),
+      ("SIGHT mesa 2500 21.001 3000 60 5.8", "CLEAR 2500 21 0.001"),
+      ("SIGHT mesa 2000 60 2500 21 5.8", "BLOCKED 2500 21 0"),
+    ])
+  })
+}
+
+test "a report of 0 counts after any kind of restart, and bare ground blocks a long link" {
+  with_server(() => {
+    expect send("crew", "REPORT lake 100 0") == "OK"
+    match each(0..3) {
+      0 => send_sigterm()
+      1 => kill()
+      else => power_loss()
+    }
+
+    start([])
+    expect_replies("planner", [
+      ("SIGHT lake 0 30 40000 30 5.8", "BLOCKED 19920 0 -7.176"),
+      ("SIGHT lake 200 30 40000 30 5.8", "UNSURVEYED"),
+      ("SIGHT lake 0 10000 1000000 10000 0.1", "BLOCKED 499930 0 -5225.499"),
+    ])
+  })
+}
+
+test "a bad question about a link is refused, and the connection carries on" {
+  with_server(() => {
+    report_mesa()
+    for line in [
+      "SIGHT mesa 5000 20 0 40 5.8",
+      "SIGHT mesa 340 40 340 40 5.8",
+      "SIGHT mesa 0 40 5000 20 5800",
+      "SIGHT mesa 0 40 5000 ? 5.8",
+    ] {
+      expect send("planner", line).starts_with("ERR ")
+      expect not write_bytes("planner", "", 1s).is_closed()
+    }
+
+    expect send("planner", "TALLEST mesa 0 5000") == "HEIGHT 26"
+  })
+}
+
 // ## Clients that are cut off
 
 // Expects the connection to stay open until just before `limit`, and then close with no message.

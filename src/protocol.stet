@@ -1,7 +1,8 @@
 // The lines that clients send, and the replies. README.md describes them.
+import ./link { Hop, Link, Obstacle }
 import ./state { Reply, Request }
 import ./survey { Report }
-import ./units { Height, Meters, PathName, Spot, Stretch }
+import ./units { Frequency, Gigahertz, Height, Meters, PathName, Spot, Stretch }
 
 pub const max_line_size = 1024
 
@@ -11,10 +12,13 @@ pub table Mistake | reply: Str {
   report_usage    | "ERR usage: REPORT path spot height"
   tallest_usage   | "ERR usage: TALLEST path from to"
   clears_usage    | "ERR usage: CLEARS path height"
+  sight_usage     | "ERR usage: SIGHT path from west to east ghz"
   path            | "ERR path: use 1 to 64 letters, digits, dashes, underscores or dots"
   spot            | "ERR spot: use meters from 0 to 1000000, with up to 3 decimals"
   height          | "ERR height: use meters from 0 to 10000, with up to 3 decimals"
   stretch         | "ERR stretch: give the west end first"
+  hop             | "ERR link: give two different spots, the west one first"
+  frequency       | "ERR frequency: use GHz from 0.1 to 100, with up to 3 decimals"
 }
 
 // Whether the line's words ask for exactly this request. std says what a number's spelling means.
@@ -35,7 +39,20 @@ spec fn asks_for(line: [u8], request: Request) -> Bool {
       and words[0] == "clears"
       and words[1] == path
       and Meters.read(words[2]) == height
+    :look_up(:sight(path, link)) => asks_about(words, "sight", path, link.hop)
+      and Meters.read(words[3]) == link.west
+      and Meters.read(words[5]) == link.east
   }
+}
+
+// All of a question about a link, but for the antennas' heights.
+spec fn asks_about(words: [Str], command: Str, path: PathName, hop: Hop) -> Bool {
+  words.size == 7
+    and words[0] == command
+    and words[1] == path
+    and Meters.read(words[2]) == hop.from
+    and Meters.read(words[4]) == hop.to
+    and Gigahertz.read(words[6]) == hop.frequency
 }
 
 pub fn parse(line: [u8]) -> Request fails Mistake {
@@ -58,9 +75,12 @@ pub fn parse(line: [u8]) -> Request fails Mistake {
     })
     ["tallest", path, from, to] => :look_up(:tallest(parse_path(path), parse_stretch(from, to)))
     ["clears", path, height] => :look_up(:clears(parse_path(path), parse_height(height)))
+    ["sight", path, from, west, to, east, ghz] =>
+      :look_up(:sight(parse_path(path), parse_link(from, west, to, east, ghz)))
     ["report", ..] => fail Mistake.report_usage
     ["tallest", ..] => fail Mistake.tallest_usage
     ["clears", ..] => fail Mistake.clears_usage
+    ["sight", ..] => fail Mistake.sight_usage
     else => fail Mistake.unknown
   }
 }
@@ -83,6 +103,21 @@ fn parse_stretch(from_word: Str, to_word: Str) -> Stretch {
   Stretch { from, to }
 }
 
+fn parse_frequency(word: Str) -> Frequency {
+  Frequency.of(Gigahertz.read(word) else fail Mistake.frequency) else fail Mistake.frequency
+}
+
+fn parse_hop(from_word: Str, to_word: Str, ghz: Str) -> Hop {
+  from = parse_spot(from_word)
+  to = parse_spot(to_word)
+  if from >= to { fail Mistake.hop }
+  Hop { from, to, frequency: parse_frequency(ghz) }
+}
+
+fn parse_link(from: Str, west: Str, to: Str, east: Str, ghz: Str) -> Link {
+  Link { hop: parse_hop(from, to, ghz), west: parse_height(west), east: parse_height(east) }
+}
+
 pub fn format_reply(reply: Reply) -> Text {
   // OK is said exactly when the engine has saved this very report in its log.
   claim (result == "OK") == (reply is :answered(_))
@@ -96,9 +131,19 @@ pub fn format_reply(reply: Reply) -> Text {
 
   match reply {
     :answered(_) => "OK"
-    :looked_up(:tallest(height)) => "HEIGHT {height.text().without_trailing_zeros()}"
+    :looked_up(:tallest(height)) => "HEIGHT {format_meters(height)}"
     :looked_up(:clears(true)) => "YES"
     :looked_up(:clears(false)) => "NO"
+    :looked_up(:sight(worst)) if worst.blocks() => "BLOCKED {format_obstacle(worst)}"
+    :looked_up(:sight(worst)) => "CLEAR {format_obstacle(worst)}"
+    :looked_up(:unsurveyed) => "UNSURVEYED"
     :refused(_) | :failed(_) => "RETRY unavailable"
   }
 }
+
+fn format_obstacle(obstacle: Obstacle) -> Text {
+  Obstacle { spot, height, margin } = obstacle
+  "{format_meters(spot)} {format_meters(height)} {format_meters(margin)}"
+}
+
+fn format_meters(length: Meters) -> Text { length.text().without_trailing_zeros() }

@@ -81,3 +81,54 @@ test "a height in a reply reads back exactly" (height: Height) {
   expect format_reply(:looked_up(:tallest(height))).strip_prefix("HEIGHT ") is some(word)
     and parse_height(word) == height
 }
+
+// ## Links
+
+test "any question about a link is read as it was written" (path: PathName, link: Link) {
+  Link { hop, west, east } = link
+  words = "{path} {hop.from} {west} {hop.to} {east} {hop.frequency}"
+  expect parse("SIGHT {words}") == :look_up(:sight(path, link))
+}
+
+test "a frequency is spelled like any other number" {
+  for word in ["5.8", "+5.8", "5.8000", "58e-1"] { expect parse_frequency(word) == 5.8 }
+  expect parse_frequency(".1") == 0.1
+  expect parse_frequency("1e2") == 100
+}
+
+test "a bad question about a link is told what's wrong with it" {
+  expect parse(each("SIGHT", "SIGHT a 0 1 9 1", "SIGHT a 0 1 9 1 5 5")) fails :sight_usage
+
+  command = "SIGHT"
+  expect parse("{command} ? 0 1 9 1 5") fails :path
+  for word in ["?", "-1", "1000000.001", "0.0001"] {
+    expect parse("{command} a {word} 1 9 1 5") fails :spot
+    expect parse("{command} a 0 1 {word} 1 5") fails :spot
+  }
+
+  for word in ["?", "-1", "10000.001", "0.0001"] {
+    expect parse("{command} a 0 {word} 9 1 5") fails :height
+    expect parse("{command} a 0 1 9 {word} 5") fails :height
+  }
+
+  for from in ["9", "9.001"] { expect parse("{command} a {from} 1 9 1 5") fails :hop }
+  for word in ["?", "0", "0.099", "100.001", "5800", "5.8001", "-5.8", "5.8GHz"] {
+    expect parse("{command} a 0 1 9 1 {word}") fails :frequency
+  }
+}
+
+test "a link is only clear if its margin is above zero, and a margin is written plainly" {
+  margins: List<Meters> = [10, 0.001, 0, -0.001, -0.5, -10]
+  replies = margins.map(margin => {
+    format_reply(:looked_up(:sight(Obstacle { spot: 340, height: 18.5, margin })))
+  })
+
+  expect replies == [
+    "CLEAR 340 18.5 10",
+    "CLEAR 340 18.5 0.001",
+    "BLOCKED 340 18.5 0",
+    "BLOCKED 340 18.5 -0.001",
+    "BLOCKED 340 18.5 -0.5",
+    "BLOCKED 340 18.5 -10",
+  ]
+}

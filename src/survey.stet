@@ -3,14 +3,16 @@ part snapshot
 
 import bytes { Bytes }
 import server/state_machine
+import ./link { Link, Obstacle }
 import ./profile { Profile }
+import ./sight
 import ./units { Height, PathName, Spot, Stretch }
 
 pub data Report { path: PathName, spot: Spot, height: Height }
 pub Report is Bytes
 
-pub type Question = tallest(PathName, Stretch) | clears(PathName, Height)
-pub type Answer = tallest(Height) | clears(Bool)
+pub type Question = tallest(PathName, Stretch) | clears(PathName, Height) | sight(PathName, Link)
+pub type Answer = tallest(Height) | clears(Bool) | sight(Obstacle) | unsurveyed
 
 pub type Survey { paths: Map<PathName, Profile> = Map() }
   // No obstacle ever looks lower than it did, whichever method changes the survey.
@@ -67,6 +69,11 @@ fn Survey.clears(self, path: PathName, height: Height) -> Bool {
   @tallest(path, units.everywhere) < height
 }
 
+fn Survey.sight(self, path: PathName, link: Link) -> Answer {
+  profile = @paths.get(path) else return :unsurveyed
+  :sight(sight.worst(profile, link) else return :unsurveyed)
+}
+
 pub fn Survey.answer(self, question: Question) -> Answer {
   claim never panics except ["deep recursion"]
 
@@ -82,5 +89,6 @@ pub fn Survey.answer(self, question: Question) -> Answer {
   match question {
     :tallest(path, stretch) => :tallest(@tallest(path, stretch))
     :clears(path, height) => :clears(@clears(path, height))
+    :sight(path, link) => @sight(path, link)
   }
 }

@@ -1,0 +1,34 @@
+// What stands in a link's way, on one path.
+import ./link { Hop, Link, Obstacle }
+import ./profile { Profile }
+import ./units { Meters, Spot }
+
+// Bare ground is an obstacle at each multiple of this many millimeters, which we call a mark. The
+// code counts a mark as bare even if it has a report, since that report is at least as bad.
+const mark_spacing = 10_000
+
+fn first_mark(hop: Hop) -> Int { hop.from.units.ceil_div(mark_spacing) }
+fn last_mark(hop: Hop) -> Int { hop.to.units / mark_spacing }
+fn mark_spot(mark: Int) -> Spot { Meters.units(mark * mark_spacing) }
+
+// The worst obstacle, or none if the link's stretch holds no report.
+pub fn worst(profile: Profile, link: Link) -> Obstacle? {
+  var found = try worst_reported(profile, link)
+  for mark in first_mark(link.hop)..last_mark(link.hop) + 1 {
+    ground = link.obstacle(mark_spot(mark), 0)
+    if ground.is_worse_than(found) { found = ground }
+  }
+
+  found
+}
+
+fn worst_reported(profile: Profile, link: Link) -> Obstacle? {
+  var found: Obstacle? = none
+  for (spot, height) in profile.walk(link.hop.stretch()) {
+    obstacle = link.obstacle(spot, height)
+    if found is some(other) and not obstacle.is_worse_than(other) { continue }
+    found = obstacle
+  }
+
+  found
+}

@@ -1,0 +1,127 @@
+// Compares the answers with a slow model that's written from the ticket's words.
+import ./units { Frequency, Height, Stretch }
+
+type Reports = [(Spot, Height)]
+
+// The least number from 0 to `high` that passes, or `high` + 1 if none does.
+fn least(high: Int, passes: fn(Int) -> Bool) -> Int {
+  var low = 0, end = high + 1
+  while low < end {
+    middle = (low + end) / 2
+    if passes(middle) { end = middle } else { low = middle + 1 }
+  }
+
+  low
+}
+
+// Each length is found by a search in millimeters, with the formula's fractions multiplied out.
+fn model_margin(link: Link, spot: Spot, height: Height) -> Meters {
+  a = i128((spot - link.hop.from).units)
+  b = i128((link.hop.to - spot).units)
+  megahertz = link.hop.frequency.units
+  line = least(10_000_000, n => (a + b) * n > b * link.west.units + a * link.east.units) - 1
+  bulge = least(20_000_000, n => i128(n) * 1000 * 17_000_000 >= a * b)
+  room = least(1_000_000, n => (a + b) * n * n * megahertz * 100 * 10 >= a * b * 36 * 3 * 1_000_000)
+  Meters.units(line - bulge - room) - height
+}
+
+// The reported obstacles, and the bare ones too if `has_ground`, with the worst first.
+fn model_obstacles(reports: Reports, link: Link, has_ground: Bool) -> List<Obstacle> {
+  var heights = Map<Spot, Height>()
+  for (spot, height) in reports { heights[spot] = max(heights.get(spot) else 0, height) }
+  if has_ground {
+    for meters in link.hop.from.to_int(:floor)..=link.hop.to.to_int(:floor) {
+      if meters % 10 == 0 and not heights.has(Meters(meters)) { heights[Meters(meters)] = 0 }
+    }
+  }
+
+  heights
+    .map((spot, height) => (spot, height))
+    .filter(((spot, _)) => link.hop.from <= spot <= link.hop.to)
+    .map(((spot, height)) => Obstacle { spot, height, margin: model_margin(link, spot, height) })
+    .sorted_by(obstacle => (obstacle.margin, obstacle.spot))
+}
+
+fn model_worst(reports: Reports, link: Link) -> Obstacle? {
+  if model_obstacles(reports, link, has_ground: false).is_empty() { return none }
+  model_obstacles(reports, link, has_ground: true)[0]
+}
+
+fn profile_of(reports: Reports) -> Profile {
+  var profile = Profile.new()
+  for (spot, height) in reports { profile.raise(spot, height) }
+  profile
+}
+
+// Spots are a few steps apart and heights are few, so that reports repeat, tie and land on marks.
+type Post = Int where 0 <= it <= 40
+type Level = Int where 0 <= it <= 12
+
+table Spacing | millimeters: Int {
+  fine        | 1
+  even        | 2500
+  odd         | 7001
+}
+
+type Place = west_end | across_a_mark | east_end
+
+type Scene {
+  spacing: Spacing,
+  place: Place,
+  posts: [(Post, Level); 6],
+  more_posts: List<(Post, Level)>,
+  ends: (Post, Post),
+  levels: (Level, Level),
+  frequency: Frequency,
+}
+
+fn Scene.spot(self, post: Post) -> Spot {
+  start = match @place {
+    :west_end => 0
+    :across_a_mark => 499_999_980
+    :east_end => 1_000_000_000 - 40 * @spacing.millimeters
+  }
+
+  Meters.units(start + post * @spacing.millimeters)
+}
+
+fn Scene.reports(self) -> List<(Spot, Height)> {
+  (copy @posts[..] + @more_posts).map(((post, level)) => (@spot(post), Height(level)))
+}
+
+fn Scene.link(self) -> Link {
+  (a, b) = if @ends.0 == @ends.1 { (0, 40) } else { @ends }
+  hop = Hop { from: @spot(min(a, b)), to: @spot(max(a, b)), frequency: @frequency }
+  Link { hop, west: Height(@levels.0), east: Height(@levels.1) }
+}
+
+test "any margin is the model's" (link: Link, offset: Spot, height: Height) {
+  spot: Spot = link.hop.from + offset % (link.hop.to - link.hop.from + 0.001)
+  expect link.obstacle(spot, height).margin == model_margin(link, spot, height)
+}
+
+test "the worst obstacle is the model's" (scene: Scene) {
+  reports = scene.reports()
+  expect worst(profile_of(reports), scene.link()) == model_worst(reports, scene.link())
+}
+
+test "no report raises the margin" (scene: Scene) {
+  var profile = Profile.new()
+  for (spot, height) in scene.reports() {
+    before = worst(profile, scene.link())
+    profile.raise(spot, height)
+    if before is some(earlier) {
+      expect worst(profile, scene.link()) is some(later) and later.margin <= earlier.margin
+    }
+  }
+}
+
+test "ground counts at both ends of a stretch, and not beyond them" {
+  profile = profile_of([(15, 0)])
+  on_marks = Hop { from: 10, to: 20, frequency: 100 }
+  expect worst(profile, Link { hop: on_marks, west: 0, east: 9 })?.spot == 10
+  expect worst(profile, Link { hop: on_marks, west: 9, east: 0 })?.spot == 20
+
+  between_marks = Hop { from: 10.001, to: 19.999, frequency: 100 }
+  expect worst(profile, Link { hop: between_marks, west: 0, east: 0 })?.spot == 15
+}
