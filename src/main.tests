@@ -137,9 +137,12 @@ test "a link is unsurveyed until its stretch has a report" {
     report_mesa()
     expect_replies("planner", [
       ("SIGHT mesa 0 40 5000 20 5.8", "CLEAR 2500 21 3.807"),
+      ("BLOCKERS mesa 0 40 5000 20 5.8", "BLOCKERS 0"),
       ("CLEARS mesa 20", "NO"),
       ("SIGHT mesa 340.001 40 2499.999 20 5.8", "UNSURVEYED"),
+      ("BLOCKERS mesa 340.001 40 2499.999 20 5.8", "UNSURVEYED"),
       ("SIGHT msea 0 40 5000 20 5.8", "UNSURVEYED"),
+      ("BLOCKERS msea 0 40 5000 20 5.8", "UNSURVEYED"),
     ])
   })
 }
@@ -159,6 +162,7 @@ test "the worst obstacle needn't be the tallest" {
       ("REPORT mesa 4600 19.25", "OK"),
       ("REPORT mesa 4000 10", "OK"),
       ("SIGHT mesa 0 40 5000 20 5.8", "BLOCKED 4000 23.5 -3.596"),
+      ("BLOCKERS mesa 0 40 5000 20 5.8", "BLOCKERS 2 4000 23.5 -3.596 4600 19.25 -0.377"),
     ])
   })
 }
@@ -168,6 +172,7 @@ test "an obstacle at an antenna's own spot counts" {
     report_mesa()
     expect_replies("planner", [
       ("SIGHT mesa 2500 21 3000 60 5.8", "BLOCKED 2500 21 0"),
+      ("BLOCKERS mesa 2500 21 3000 60 5.8", "BLOCKERS 1 2500 21 0"),
       ("SIGHT mesa 2500 21.001 3000 60 5.8", "CLEAR 2500 21 0.001"),
       ("SIGHT mesa 2000 60 2500 21 5.8", "BLOCKED 2500 21 0"),
     ])
@@ -186,6 +191,7 @@ test "a report of 0 counts after any kind of restart, and bare ground blocks a l
     start([])
     expect_replies("planner", [
       ("SIGHT lake 0 30 40000 30 5.8", "BLOCKED 19920 0 -7.176"),
+      ("BLOCKERS lake 0 30 40000 30 5.8", "BLOCKERS 0"),
       ("SIGHT lake 200 30 40000 30 5.8", "UNSURVEYED"),
       ("SIGHT lake 0 10000 1000000 10000 0.1", "BLOCKED 499930 0 -5225.499"),
     ])

@@ -78,6 +78,11 @@ pub fn Profile.walk(self, stretch: Stretch) -> Walk {
   Walk { stretch, pending: [Branch { tree: @root, span: whole_path }] }
 }
 
+pub fn Profile.has_report_in(self, stretch: Stretch) -> Bool {
+  var walk = @walk(stretch)
+  walk.next() is not none
+}
+
 // This looks through the whole tree, so it doesn't depend on where a spot ought to be.
 spec fn Tree.height_at(self, spot: Spot) -> Height {
   :node(node) = self else return 0

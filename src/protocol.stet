@@ -1,5 +1,6 @@
 // The lines that clients send, and the replies. README.md describes them.
 import ./link { Hop, Link, Obstacle }
+import ./sight { Blockers }
 import ./state { Reply, Request }
 import ./survey { Report }
 import ./units { Frequency, Gigahertz, Height, Meters, PathName, Spot, Stretch }
@@ -13,6 +14,7 @@ pub table Mistake | reply: Str {
   tallest_usage   | "ERR usage: TALLEST path from to"
   clears_usage    | "ERR usage: CLEARS path height"
   sight_usage     | "ERR usage: SIGHT path from west to east ghz"
+  blockers_usage  | "ERR usage: BLOCKERS path from west to east ghz"
   path            | "ERR path: use 1 to 64 letters, digits, dashes, underscores or dots"
   spot            | "ERR spot: use meters from 0 to 1000000, with up to 3 decimals"
   height          | "ERR height: use meters from 0 to 10000, with up to 3 decimals"
@@ -40,6 +42,9 @@ spec fn asks_for(line: [u8], request: Request) -> Bool {
       and words[1] == path
       and Meters.read(words[2]) == height
     :look_up(:sight(path, link)) => asks_about(words, "sight", path, link.hop)
+      and Meters.read(words[3]) == link.west
+      and Meters.read(words[5]) == link.east
+    :look_up(:blockers(path, link)) => asks_about(words, "blockers", path, link.hop)
       and Meters.read(words[3]) == link.west
       and Meters.read(words[5]) == link.east
   }
@@ -77,10 +82,13 @@ pub fn parse(line: [u8]) -> Request fails Mistake {
     ["clears", path, height] => :look_up(:clears(parse_path(path), parse_height(height)))
     ["sight", path, from, west, to, east, ghz] =>
       :look_up(:sight(parse_path(path), parse_link(from, west, to, east, ghz)))
+    ["blockers", path, from, west, to, east, ghz] =>
+      :look_up(:blockers(parse_path(path), parse_link(from, west, to, east, ghz)))
     ["report", ..] => fail Mistake.report_usage
     ["tallest", ..] => fail Mistake.tallest_usage
     ["clears", ..] => fail Mistake.clears_usage
     ["sight", ..] => fail Mistake.sight_usage
+    ["blockers", ..] => fail Mistake.blockers_usage
     else => fail Mistake.unknown
   }
 }
@@ -136,9 +144,16 @@ pub fn format_reply(reply: Reply) -> Text {
     :looked_up(:clears(false)) => "NO"
     :looked_up(:sight(worst)) if worst.blocks() => "BLOCKED {format_obstacle(worst)}"
     :looked_up(:sight(worst)) => "CLEAR {format_obstacle(worst)}"
+    :looked_up(:blockers(blockers)) => "BLOCKERS {format_blockers(blockers)}"
     :looked_up(:unsurveyed) => "UNSURVEYED"
     :refused(_) | :failed(_) => "RETRY unavailable"
   }
+}
+
+fn format_blockers(blockers: Blockers) -> Text {
+  var text = "{blockers.count}"
+  for obstacle in blockers.listed { text.add(" {format_obstacle(obstacle)}") }
+  text
 }
 
 fn format_obstacle(obstacle: Obstacle) -> Text {

@@ -88,6 +88,7 @@ test "any question about a link is read as it was written" (path: PathName, link
   Link { hop, west, east } = link
   words = "{path} {hop.from} {west} {hop.to} {east} {hop.frequency}"
   expect parse("SIGHT {words}") == :look_up(:sight(path, link))
+  expect parse("BLOCKERS {words}") == :look_up(:blockers(path, link))
 }
 
 test "a frequency is spelled like any other number" {
@@ -98,8 +99,9 @@ test "a frequency is spelled like any other number" {
 
 test "a bad question about a link is told what's wrong with it" {
   expect parse(each("SIGHT", "SIGHT a 0 1 9 1", "SIGHT a 0 1 9 1 5 5")) fails :sight_usage
+  expect parse(each("BLOCKERS a 0 1 9 1", "BLOCKERS a 0 1 9 1 5 5")) fails :blockers_usage
 
-  command = "SIGHT"
+  command = each("SIGHT", "BLOCKERS")
   expect parse("{command} ? 0 1 9 1 5") fails :path
   for word in ["?", "-1", "1000000.001", "0.0001"] {
     expect parse("{command} a {word} 1 9 1 5") fails :spot

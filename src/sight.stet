@@ -32,3 +32,31 @@ fn worst_reported(profile: Profile, link: Link) -> Obstacle? {
 
   found
 }
+
+const max_listed = 20
+
+// How many reported spots block a link, and the worst of them, in order.
+pub data Blockers { count: Int, listed: List<Obstacle> }
+
+// Returns none if the link's stretch holds no report.
+pub fn blockers(profile: Profile, link: Link) -> Blockers? {
+  if not profile.has_report_in(link.hop.stretch()) { return none }
+
+  var count = 0, listed = List<Obstacle>()
+  for (spot, height) in profile.walk(link.hop.stretch()) {
+    obstacle = link.obstacle(spot, height)
+    if obstacle.blocks() {
+      count += 1
+      rank(edit listed, obstacle)
+    }
+  }
+
+  Blockers { count, listed }
+}
+
+// Keeps only the worst few, since there may be no memory to list them all.
+fn rank(edit listed: List<Obstacle>, obstacle: Obstacle) {
+  place = listed.find_where(other => obstacle.is_worse_than(other)) else listed.size
+  listed.insert(place, obstacle)
+  listed.truncate(max_listed)
+}

@@ -47,6 +47,13 @@ fn model_worst(reports: Reports, link: Link) -> Obstacle? {
   model_obstacles(reports, link, has_ground: true)[0]
 }
 
+fn model_blockers(reports: Reports, link: Link) -> Blockers? {
+  reported = model_obstacles(reports, link, has_ground: false)
+  if reported.is_empty() { return none }
+  blocking = reported.filter(obstacle => obstacle.margin <= 0)
+  Blockers { count: blocking.size, listed: copy blocking.first_items(20) }
+}
+
 fn profile_of(reports: Reports) -> Profile {
   var profile = Profile.new()
   for (spot, height) in reports { profile.raise(spot, height) }
@@ -124,4 +131,20 @@ test "ground counts at both ends of a stretch, and not beyond them" {
 
   between_marks = Hop { from: 10.001, to: 19.999, frequency: 100 }
   expect worst(profile, Link { hop: between_marks, west: 0, east: 0 })?.spot == 15
+}
+
+test "the blockers are the model's" (scene: Scene) {
+  reports = scene.reports()
+  expect blockers(profile_of(reports), scene.link()) == model_blockers(reports, scene.link())
+}
+
+test "every blocker is counted, and the worst 20 are listed" (levels: [Level; 41]) {
+  count = each(19, 20, 21, 41)
+  link = Link { hop: Hop { from: 0, to: 40, frequency: 100 }, west: 0, east: 0 }
+
+  // The link is level, so spots that are as far from either end can tie.
+  reports = List.filled_by(count, i => (Spot(i * 17 % 41), Height(levels[i] % 3)))
+  found = blockers(profile_of(reports), link)
+  expect found == model_blockers(reports, link)
+  expect found?.count == count
 }

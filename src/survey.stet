@@ -5,14 +5,19 @@ import bytes { Bytes }
 import server/state_machine
 import ./link { Link, Obstacle }
 import ./profile { Profile }
-import ./sight
+import ./sight { Blockers }
 import ./units { Height, PathName, Spot, Stretch }
 
 pub data Report { path: PathName, spot: Spot, height: Height }
 pub Report is Bytes
 
-pub type Question = tallest(PathName, Stretch) | clears(PathName, Height) | sight(PathName, Link)
-pub type Answer = tallest(Height) | clears(Bool) | sight(Obstacle) | unsurveyed
+pub type Question =
+  | tallest(PathName, Stretch)
+  | clears(PathName, Height)
+  | sight(PathName, Link)
+  | blockers(PathName, Link)
+
+pub type Answer = tallest(Height) | clears(Bool) | sight(Obstacle) | blockers(Blockers) | unsurveyed
 
 pub type Survey { paths: Map<PathName, Profile> = Map() }
   // No obstacle ever looks lower than it did, whichever method changes the survey.
@@ -74,6 +79,11 @@ fn Survey.sight(self, path: PathName, link: Link) -> Answer {
   :sight(sight.worst(profile, link) else return :unsurveyed)
 }
 
+fn Survey.blockers(self, path: PathName, link: Link) -> Answer {
+  profile = @paths.get(path) else return :unsurveyed
+  :blockers(sight.blockers(profile, link) else return :unsurveyed)
+}
+
 pub fn Survey.answer(self, question: Question) -> Answer {
   claim never panics except ["deep recursion"]
 
@@ -90,5 +100,6 @@ pub fn Survey.answer(self, question: Question) -> Answer {
     :tallest(path, stretch) => :tallest(@tallest(path, stretch))
     :clears(path, height) => :clears(@clears(path, height))
     :sight(path, link) => @sight(path, link)
+    :blockers(path, link) => @blockers(path, link)
   }
 }
