@@ -8,6 +8,9 @@ pub data Hop { from: Spot, to: Spot, frequency: Frequency } where from < to
 // A hop with the heights of its antennas.
 pub data Link { hop: Hop, west: Height, east: Height }
 
+// A link in which one antenna's height, or a height for both, is still to be found.
+pub data Plan { hop: Hop, west: Height?, east: Height? } where west is none or east is none
+
 pub data Obstacle { spot: Spot, height: Height, margin: Meters }
 
 pub fn Hop.stretch(self) -> Stretch { Stretch { from: @from, to: @to } }
@@ -47,6 +50,33 @@ pub fn Link.obstacle(self, spot: Spot, height: Height) -> Obstacle {
 
   margin = @line(spot) - @hop.bulge(spot) - @hop.room(spot) - height.units
   Obstacle { spot, height, margin: Meters.units(margin) }
+}
+
+// The lowest height that takes the link over one obstacle, or none if even the highest doesn't.
+pub fn Plan.mast_over(self, spot: Spot, height: Height) -> Height? {
+  require @hop.from <= spot <= @hop.to
+
+  // The line has to reach this, or the margin isn't above zero.
+  line = @hop.bulge(spot) + @hop.room(spot) + height.units + 1
+
+  // These two are multiplied by the link's length, so that nothing is rounded until the end: how
+  // far a mast of 0 leaves the line below that, and how far each millimeter of mast lifts it.
+  var shortfall = line * @hop.length(), lift = 0
+  if @west is some(west) {
+    shortfall -= west.units * @hop.east_of(spot)
+  } else {
+    lift += @hop.east_of(spot)
+  }
+
+  if @east is some(east) {
+    shortfall -= east.units * @hop.west_of(spot)
+  } else {
+    lift += @hop.west_of(spot)
+  }
+
+  if shortfall <= 0 { return 0 }
+  if lift == 0 { return none }  // The obstacle is at the other antenna.
+  Height.of(Meters.units(shortfall.ceil_div(lift)))
 }
 
 pub fn Obstacle.blocks(self) -> Bool { @margin <= 0 }

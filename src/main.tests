@@ -141,8 +141,10 @@ test "a link is unsurveyed until its stretch has a report" {
       ("CLEARS mesa 20", "NO"),
       ("SIGHT mesa 340.001 40 2499.999 20 5.8", "UNSURVEYED"),
       ("BLOCKERS mesa 340.001 40 2499.999 20 5.8", "UNSURVEYED"),
+      ("MAST mesa 340.001 40 2499.999 ? 5.8", "UNSURVEYED"),
       ("SIGHT msea 0 40 5000 20 5.8", "UNSURVEYED"),
       ("BLOCKERS msea 0 40 5000 20 5.8", "UNSURVEYED"),
+      ("MAST msea 0 40 5000 ? 5.8", "UNSURVEYED"),
     ])
   })
 }
@@ -150,7 +152,14 @@ test "a link is unsurveyed until its stretch has a report" {
 test "a lower frequency needs more room" {
   with_server(() => {
     report_mesa()
-    expect_replies("planner", [("SIGHT mesa 0 40 5000 20 0.9", "BLOCKED 2500 21 -3.616")])
+    expect_replies("planner", [
+      ("SIGHT mesa 0 40 5000 20 0.9", "BLOCKED 2500 21 -3.616"),
+      ("MAST mesa 0 40 5000 ? 0.9", "MAST 27.234"),
+      ("MAST mesa 0 ? 5000 20 0.9", "MAST 47.234"),
+      ("MAST mesa 0 ? 5000 ? 0.9", "MAST 33.617"),
+      ("SIGHT mesa 0 40 5000 27.234 0.9", "CLEAR 2500 21 0.001"),
+      ("SIGHT mesa 0 40 5000 27.233 0.9", "BLOCKED 2500 21 0"),
+    ])
   })
 }
 
@@ -163,6 +172,7 @@ test "the worst obstacle needn't be the tallest" {
       ("REPORT mesa 4000 10", "OK"),
       ("SIGHT mesa 0 40 5000 20 5.8", "BLOCKED 4000 23.5 -3.596"),
       ("BLOCKERS mesa 0 40 5000 20 5.8", "BLOCKERS 2 4000 23.5 -3.596 4600 19.25 -0.377"),
+      ("MAST mesa 0 40 5000 ? 5.8", "MAST 24.497"),
     ])
   })
 }
@@ -173,6 +183,7 @@ test "an obstacle at an antenna's own spot counts" {
     expect_replies("planner", [
       ("SIGHT mesa 2500 21 3000 60 5.8", "BLOCKED 2500 21 0"),
       ("BLOCKERS mesa 2500 21 3000 60 5.8", "BLOCKERS 1 2500 21 0"),
+      ("MAST mesa 2500 21 3000 ? 5.8", "NONE"),
       ("SIGHT mesa 2500 21.001 3000 60 5.8", "CLEAR 2500 21 0.001"),
       ("SIGHT mesa 2000 60 2500 21 5.8", "BLOCKED 2500 21 0"),
     ])
@@ -192,8 +203,10 @@ test "a report of 0 counts after any kind of restart, and bare ground blocks a l
     expect_replies("planner", [
       ("SIGHT lake 0 30 40000 30 5.8", "BLOCKED 19920 0 -7.176"),
       ("BLOCKERS lake 0 30 40000 30 5.8", "BLOCKERS 0"),
+      ("MAST lake 0 ? 40000 ? 5.8", "MAST 37.177"),
       ("SIGHT lake 200 30 40000 30 5.8", "UNSURVEYED"),
       ("SIGHT lake 0 10000 1000000 10000 0.1", "BLOCKED 499930 0 -5225.499"),
+      ("MAST lake 0 ? 1000000 ? 0.1", "NONE"),
     ])
   })
 }
@@ -206,6 +219,7 @@ test "a bad question about a link is refused, and the connection carries on" {
       "SIGHT mesa 340 40 340 40 5.8",
       "SIGHT mesa 0 40 5000 20 5800",
       "SIGHT mesa 0 40 5000 ? 5.8",
+      "MAST mesa 0 40 5000 20 5.8",
     ] {
       expect send("planner", line).starts_with("ERR ")
       expect not write_bytes("planner", "", 1s).is_closed()

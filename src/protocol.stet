@@ -1,5 +1,5 @@
 // The lines that clients send, and the replies. README.md describes them.
-import ./link { Hop, Link, Obstacle }
+import ./link { Hop, Link, Obstacle, Plan }
 import ./sight { Blockers }
 import ./state { Reply, Request }
 import ./survey { Report }
@@ -15,6 +15,7 @@ pub table Mistake | reply: Str {
   clears_usage    | "ERR usage: CLEARS path height"
   sight_usage     | "ERR usage: SIGHT path from west to east ghz"
   blockers_usage  | "ERR usage: BLOCKERS path from west to east ghz"
+  mast_usage      | "ERR usage: MAST path from west to east ghz, with ? for west, east or both"
   path            | "ERR path: use 1 to 64 letters, digits, dashes, underscores or dots"
   spot            | "ERR spot: use meters from 0 to 1000000, with up to 3 decimals"
   height          | "ERR height: use meters from 0 to 10000, with up to 3 decimals"
@@ -47,7 +48,14 @@ spec fn asks_for(line: [u8], request: Request) -> Bool {
     :look_up(:blockers(path, link)) => asks_about(words, "blockers", path, link.hop)
       and Meters.read(words[3]) == link.west
       and Meters.read(words[5]) == link.east
+    :look_up(:mast(path, plan)) => asks_about(words, "mast", path, plan.hop)
+      and spells_antenna(words[3], plan.west)
+      and spells_antenna(words[5], plan.east)
   }
+}
+
+spec fn spells_antenna(word: Str, height: Height?) -> Bool {
+  if height is some(known) { Meters.read(word) == known } else { word == "?" }
 }
 
 // All of a question about a link, but for the antennas' heights.
@@ -84,11 +92,14 @@ pub fn parse(line: [u8]) -> Request fails Mistake {
       :look_up(:sight(parse_path(path), parse_link(from, west, to, east, ghz)))
     ["blockers", path, from, west, to, east, ghz] =>
       :look_up(:blockers(parse_path(path), parse_link(from, west, to, east, ghz)))
+    ["mast", path, from, west, to, east, ghz] =>
+      :look_up(:mast(parse_path(path), parse_plan(from, west, to, east, ghz)))
     ["report", ..] => fail Mistake.report_usage
     ["tallest", ..] => fail Mistake.tallest_usage
     ["clears", ..] => fail Mistake.clears_usage
     ["sight", ..] => fail Mistake.sight_usage
     ["blockers", ..] => fail Mistake.blockers_usage
+    ["mast", ..] => fail Mistake.mast_usage
     else => fail Mistake.unknown
   }
 }
@@ -126,6 +137,15 @@ fn parse_link(from: Str, west: Str, to: Str, east: Str, ghz: Str) -> Link {
   Link { hop: parse_hop(from, to, ghz), west: parse_height(west), east: parse_height(east) }
 }
 
+fn parse_plan(from: Str, west: Str, to: Str, east: Str, ghz: Str) -> Plan {
+  if west != "?" and east != "?" { fail Mistake.mast_usage }
+  Plan { hop: parse_hop(from, to, ghz), west: parse_antenna(west), east: parse_antenna(east) }
+}
+
+fn parse_antenna(word: Str) -> Height? {
+  if word == "?" { none } else { parse_height(word) }
+}
+
 pub fn format_reply(reply: Reply) -> Text {
   // OK is said exactly when the engine has saved this very report in its log.
   claim (result == "OK") == (reply is :answered(_))
@@ -145,6 +165,8 @@ pub fn format_reply(reply: Reply) -> Text {
     :looked_up(:sight(worst)) if worst.blocks() => "BLOCKED {format_obstacle(worst)}"
     :looked_up(:sight(worst)) => "CLEAR {format_obstacle(worst)}"
     :looked_up(:blockers(blockers)) => "BLOCKERS {format_blockers(blockers)}"
+    :looked_up(:mast(some(height))) => "MAST {format_meters(height)}"
+    :looked_up(:mast(none)) => "NONE"
     :looked_up(:unsurveyed) => "UNSURVEYED"
     :refused(_) | :failed(_) => "RETRY unavailable"
   }

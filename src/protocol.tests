@@ -89,6 +89,12 @@ test "any question about a link is read as it was written" (path: PathName, link
   words = "{path} {hop.from} {west} {hop.to} {east} {hop.frequency}"
   expect parse("SIGHT {words}") == :look_up(:sight(path, link))
   expect parse("BLOCKERS {words}") == :look_up(:blockers(path, link))
+  expect parse("MAST {path} {hop.from} ? {hop.to} {east} {hop.frequency}")
+    == :look_up(:mast(path, Plan { hop, west: none, east }))
+  expect parse("MAST {path} {hop.from} {west} {hop.to} ? {hop.frequency}")
+    == :look_up(:mast(path, Plan { hop, west, east: none }))
+  expect parse("MAST {path} {hop.from} ? {hop.to} ? {hop.frequency}")
+    == :look_up(:mast(path, Plan { hop, west: none, east: none }))
 }
 
 test "a frequency is spelled like any other number" {
@@ -117,6 +123,15 @@ test "a bad question about a link is told what's wrong with it" {
   for word in ["?", "0", "0.099", "100.001", "5800", "5.8001", "-5.8", "5.8GHz"] {
     expect parse("{command} a 0 1 9 1 {word}") fails :frequency
   }
+}
+
+test "a bad MAST is told what's wrong with it" {
+  expect parse(each("MAST a 0 1 9 1 5", "MAST a 0 ? 9 ?", "MAST a 0 ? 9 ? 5 5")) fails :mast_usage
+  expect parse("MAST ? 0 ? 9 1 5") fails :path
+  expect parse(each("MAST a ? ? 9 1 5", "MAST a 0 ? ? 1 5")) fails :spot
+  expect parse(each("MAST a 0 ? 9 ?? 5", "MAST a 0 10000.001 9 ? 5")) fails :height
+  expect parse("MAST a 9 ? 9 ? 5") fails :hop
+  expect parse("MAST a 0 ? 9 ? ?") fails :frequency
 }
 
 test "a link is only clear if its margin is above zero, and a margin is written plainly" {

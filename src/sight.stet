@@ -1,7 +1,7 @@
 // What stands in a link's way, on one path.
-import ./link { Hop, Link, Obstacle }
+import ./link { Hop, Link, Obstacle, Plan }
 import ./profile { Profile }
-import ./units { Meters, Spot }
+import ./units { Height, Meters, Spot }
 
 // Bare ground is an obstacle at each multiple of this many millimeters, which we call a mark. The
 // code counts a mark as bare even if it has a report, since that report is at least as bad.
@@ -59,4 +59,18 @@ fn rank(edit listed: List<Obstacle>, obstacle: Obstacle) {
   place = listed.find_where(other => obstacle.is_worse_than(other)) else listed.size
   listed.insert(place, obstacle)
   listed.truncate(max_listed)
+}
+
+// The lowest height that takes the link over every obstacle, or none if even the highest doesn't.
+pub fn lowest_mast(profile: Profile, plan: Plan) -> Height? {
+  var mast: Height = 0
+  for (spot, height) in profile.walk(plan.hop.stretch()) {
+    mast = max(mast, try plan.mast_over(spot, height))
+  }
+
+  for mark in first_mark(plan.hop)..last_mark(plan.hop) + 1 {
+    mast = max(mast, try plan.mast_over(mark_spot(mark), 0))
+  }
+
+  mast
 }

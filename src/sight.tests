@@ -1,5 +1,5 @@
 // Compares the answers with a slow model that's written from the ticket's words.
-import ./units { Frequency, Height, Stretch }
+import ./units { Frequency }
 
 type Reports = [(Spot, Height)]
 
@@ -52,6 +52,17 @@ fn model_blockers(reports: Reports, link: Link) -> Blockers? {
   if reported.is_empty() { return none }
   blocking = reported.filter(obstacle => obstacle.margin <= 0)
   Blockers { count: blocking.size, listed: copy blocking.first_items(20) }
+}
+
+// Tries heights in place of each `?`, until it has the lowest that leaves nothing in the way.
+fn model_mast(reports: Reports, plan: Plan) -> Height? {
+  lowest = least(10_000_000, millimeters => {
+    mast: Height = Meters.units(millimeters)
+    link = Link { hop: plan.hop, west: plan.west else mast, east: plan.east else mast }
+    model_obstacles(reports, link, has_ground: true).all(obstacle => obstacle.margin > 0)
+  })
+
+  Height.of(Meters.units(lowest))
 }
 
 fn profile_of(reports: Reports) -> Profile {
@@ -147,4 +158,29 @@ test "every blocker is counted, and the worst 20 are listed" (levels: [Level; 41
   found = blockers(profile_of(reports), link)
   expect found == model_blockers(reports, link)
   expect found?.count == count
+}
+
+fn plans_for(link: Link) -> [Plan; 3] {
+  Link { hop, west, east } = link
+  [
+    Plan { hop, west: none, east },
+    Plan { hop, west, east: none },
+    Plan { hop, west: none, east: none },
+  ]
+}
+
+test "the lowest mast is the model's" (scene: Scene) {
+  reports = scene.reports()
+  for plan in plans_for(scene.link()) {
+    expect lowest_mast(profile_of(reports), plan) == model_mast(reports, plan)
+  }
+}
+
+test "a mast can be 0 or 10000 meters, and no more" {
+  hop = Hop { from: 1, to: 9, frequency: 5.8 }
+  expect lowest_mast(profile_of([(1, 5)]), Plan { hop, west: 5.001, east: none }) == 0
+
+  plan = Plan { hop, west: none, east: none }
+  expect lowest_mast(profile_of([(1, 9999.999)]), plan) == 10_000
+  expect lowest_mast(profile_of([(1, 10_000)]), plan) is none
 }

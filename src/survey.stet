@@ -3,7 +3,7 @@ part snapshot
 
 import bytes { Bytes }
 import server/state_machine
-import ./link { Link, Obstacle }
+import ./link { Link, Obstacle, Plan }
 import ./profile { Profile }
 import ./sight { Blockers }
 import ./units { Height, PathName, Spot, Stretch }
@@ -16,8 +16,15 @@ pub type Question =
   | clears(PathName, Height)
   | sight(PathName, Link)
   | blockers(PathName, Link)
+  | mast(PathName, Plan)
 
-pub type Answer = tallest(Height) | clears(Bool) | sight(Obstacle) | blockers(Blockers) | unsurveyed
+pub type Answer =
+  | tallest(Height)
+  | clears(Bool)
+  | sight(Obstacle)
+  | blockers(Blockers)
+  | mast(Height?)
+  | unsurveyed
 
 pub type Survey { paths: Map<PathName, Profile> = Map() }
   // No obstacle ever looks lower than it did, whichever method changes the survey.
@@ -84,6 +91,12 @@ fn Survey.blockers(self, path: PathName, link: Link) -> Answer {
   :blockers(sight.blockers(profile, link) else return :unsurveyed)
 }
 
+fn Survey.mast(self, path: PathName, plan: Plan) -> Answer {
+  profile = @paths.get(path) else return :unsurveyed
+  if not profile.has_report_in(plan.hop.stretch()) { return :unsurveyed }
+  :mast(sight.lowest_mast(profile, plan))
+}
+
 pub fn Survey.answer(self, question: Question) -> Answer {
   claim never panics except ["deep recursion"]
 
@@ -101,5 +114,6 @@ pub fn Survey.answer(self, question: Question) -> Answer {
     :clears(path, height) => :clears(@clears(path, height))
     :sight(path, link) => @sight(path, link)
     :blockers(path, link) => @blockers(path, link)
+    :mast(path, plan) => @mast(path, plan)
   }
 }
