@@ -229,6 +229,22 @@ test "a bad question about a link is refused, and the connection carries on" {
   })
 }
 
+test "a question about a link is answered before the lines behind it are run" {
+  with_server(() => {
+    expect send("crew", "REPORT a 5 0") == "OK"
+    (question, answer) = each(
+      ("SIGHT a 5 1 9 1 100", "CLEAR 5 0 1"),
+      ("BLOCKERS a 5 1 9 1 100", "BLOCKERS 0"),
+      ("MAST a 5 ? 9 ? 100", "MAST 0.001"),
+    )
+
+    // In one batch, the answer would wait for the report to be saved.
+    set_disk_fault(:slow(1s))
+    expect write_bytes("planner", "{question}\nREPORT a 5 9\n", 500ms).bytes() == "{answer}\n"
+    expect write_bytes("planner", "", 10s).bytes() == "OK\n"
+  })
+}
+
 // ## Clients that are cut off
 
 // Expects the connection to stay open until just before `limit`, and then close with no message.

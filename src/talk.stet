@@ -47,12 +47,23 @@ fn read_batch(edit connection: listener.Connection) -> Batch {
     line = connection.read_line(max_line_size)
     if not line.trim().is_empty() {
       request = protocol.parse(line) catch mistake { return Batch { requests, mistake } }
+      is_last = is_slow(request)
       requests.push(request)
+      if is_last { return Batch { requests } }
     }
 
     if requests.size == max_batch_size or not has_next_line(connection) {
       return Batch { requests }
     }
+  }
+}
+
+// A question about a link looks at every obstacle in its stretch. A whole batch of those could hold
+// up its own first reply, and every other client, for seconds.
+fn is_slow(request: Request) -> Bool {
+  match request {
+    :execute(_) | :look_up(:tallest(_, _) | :clears(_, _)) => false
+    :look_up(:sight(_, _) | :blockers(_, _) | :mast(_, _)) => true
   }
 }
 

@@ -60,11 +60,27 @@ fn check_heights(spread: Spread, acknowledged: [Int]) {
   }
 }
 
+// Antennas of height 0 are blocked by every spot, which is more than there's room to list.
+fn check_link(spread: Spread, acknowledged: [Int]) {
+  (path, _) = spread.place(acknowledged[0])
+  count = if spread is :one_path { acknowledged.size } else { 1 }
+  var planner = Client()
+  replies = planner.ask([
+    "SIGHT {path} 0 0 1000000 0 1",
+    "BLOCKERS {path} 0 0 1000000 0 1",
+    "MAST {path} 0 ? 1000000 ? 1",
+  ])
+  for i, start in ["BLOCKED ", "BLOCKERS {count} ", "NONE"] {
+    if not replies[i].starts_with(start) { panic("a full server said {replies[i]}") }
+  }
+}
+
 fn check_full_server(spread: Spread) {
   first = start_server(memory: "32M")
   Filled { acknowledged, refused } = fill(spread)
   if acknowledged.size < min_reports { panic("only {acknowledged.size} reports were taken") }
   check_heights(spread, acknowledged)
+  check_link(spread, acknowledged)
   kill_server(first)
 
   // A full server can still load its log, and save a snapshot as it stops.
