@@ -6,6 +6,7 @@ import server/scenarios {
   becomes_true, checkpoint, close, count_files_containing, count_writes_containing, kill,
   power_loss, send_sigterm, set_disk_fault, start, wait, write_bytes, write_bytes_until,
 }
+import ./units { Meters }
 
 with scenarios
 
@@ -226,6 +227,28 @@ test "a bad question about a link is refused, and the connection carries on" {
     }
 
     expect send("planner", "TALLEST mesa 0 5000") == "HEIGHT 26"
+  })
+}
+
+test "questions about links change nothing that's stored" {
+  with_server(() => {
+    report_mesa()
+    questions = ["mesa", "msea"].flat_map(path => [
+      "SIGHT {path} 0 40 5000 20 0.9",
+      "BLOCKERS {path} 0 40 5000 20 0.9",
+      "MAST {path} 0 ? 5000 ? 0.9",
+      "SIGHT {path} 350 40 2490 20 0.9",  // The others look at this ground.
+    ])
+    writes = count_writes_containing("mesa")
+    answers = questions.map(question => send("planner", question))
+    expect answers[3] == "UNSURVEYED"
+    expect count_writes_containing("mesa") == writes
+
+    send_sigterm()
+    start([])
+    expect count_writes_containing("msea") == 0
+    set_disk_fault(:full, optional: true)  // Nothing should run into this.
+    expect questions.map(question => send("auditor", question)) == answers
   })
 }
 
@@ -530,14 +553,42 @@ test "whatever fails, two crews' backlogs keep what was acknowledged, and a rese
 // There are only a few spots, so that crews collide.
 type Post = Int where 0 <= it < 3
 type WholeHeight = Int where 1 <= it <= 20
-type Step = report(Post, WholeHeight) | tallest(Post, Post) | clears(WholeHeight)
+
+type Step =
+  | report(Post, WholeHeight)
+  | tallest(Post, Post)
+  | clears(WholeHeight)
+  | sight(WholeHeight)
+  | blockers(WholeHeight)
+  | mast
 
 fn Step.line(self) -> Text {
   match self {
     :report(post, height) => "REPORT ridge {post} {height}"
     :tallest(a, b) => "TALLEST ridge {min(a, b)} {max(a, b)}"
     :clears(height) => "CLEARS ridge {height}"
+    :sight(height) => "SIGHT ridge 0 {height} 2 {height} 100"
+    :blockers(height) => "BLOCKERS ridge 0 {height} 2 {height} 100"
+    :mast => "MAST ridge 0 ? 2 ? 100"
   }
+}
+
+type ModelObstacle { margin: Meters, post: Post, height: WholeHeight }
+
+// The reported posts under a level link, worst first. Bare ground is never as bad as any of them.
+fn model_obstacles(reports: Set<(Post, WholeHeight)>, level: Int) -> List<ModelObstacle> {
+  highest =
+    reports.filter(((post, height)) => reports.all(other => other.0 != post or other.1 <= height))
+  highest
+    .map(((post, height)) => {
+      bulge_and_room: Meters = if post == 1 { 0.025 } else { 0 }
+      ModelObstacle { margin: Meters(level - height) - bulge_and_room, post, height }
+    })
+    .sorted_by(obstacle => (obstacle.margin, obstacle.post))
+}
+
+fn ModelObstacle.words(self) -> Text {
+  "{@post} {@height} {@margin.text().without_trailing_zeros()}"
 }
 
 // What the spec says for one caller at a time. The model is just the set of reports so far.
@@ -552,6 +603,19 @@ fn model_reply(edit reports: Set<(Post, WholeHeight)>, step: Step) -> Text {
       "HEIGHT {inside.map(report => report.1).max() else 0}"
     }
     :clears(limit) => if reports.all(((_, height)) => height < limit) { "YES" } else { "NO" }
+    :sight(level) => {
+      worst = model_obstacles(reports, level).first() else return "UNSURVEYED"
+      "{if worst.margin > 0 { "CLEAR" } else { "BLOCKED" }} {worst.words()}"
+    }
+    :blockers(level) => {
+      if reports.is_empty() { return "UNSURVEYED" }
+      blocking = model_obstacles(reports, level).filter(obstacle => obstacle.margin <= 0)
+      "BLOCKERS {blocking.size}" + blocking.map(obstacle => " {obstacle.words()}").join("")
+    }
+    :mast => {
+      worst = model_obstacles(reports, 0).first() else return "UNSURVEYED"
+      "MAST {(0.001 - worst.margin).text().without_trailing_zeros()}"
+    }
   }
 }
 
@@ -603,6 +667,20 @@ test "whatever fails, the answers still fit some sequential order" {
       [:report(1, 9), :report(0, 4), :tallest(0, 1)],
       [:report(1, 9), :report(1, 12), :report(1, 3)],
       [:tallest(1, 2), :clears(10), :tallest(0, 2)],
+    ]))
+
+    power_loss()
+    start([])
+    check_history(calls)
+  })
+}
+
+test "whatever fails, the answers about links fit some sequential order too" {
+  with_server(() => {
+    calls = simulate(() => run_clients([
+      [:report(0, 4), :sight(9), :report(1, 9), :sight(9)],
+      [:sight(9), :report(2, 12), :mast],
+      [:blockers(9), :sight(9), :blockers(9)],
     ]))
 
     power_loss()
