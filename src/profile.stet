@@ -35,8 +35,15 @@ pub type Profile { root: Tree = :empty }
 // The stored height at a spot, or 0 if nobody has reported one.
 pub spec fn Profile.height_at(self, spot: Spot) -> Height { @root.height_at(spot) }
 
+// This tells a report of height 0 from no report.
+pub spec fn Profile.is_reported(self, spot: Spot) -> Bool {
+  claim result or @height_at(spot) == 0
+
+  @root.is_reported(spot)
+}
+
 pub fn Profile.new() -> Profile {
-  claim every spot: Spot { result.height_at(spot) == 0 }
+  claim every spot: Spot { result.height_at(spot) == 0 and not result.is_reported(spot) }
 
   Profile {}
 }
@@ -45,6 +52,10 @@ pub fn Profile.raise(edit self, spot: Spot, height: Height) {
   claim @height_at(spot) == max((old self).height_at(spot), height)
   claim every other: Spot {
     other == spot or @height_at(other) == (old self).height_at(other)
+  }
+
+  claim every other: Spot {
+    @is_reported(other) == (other == spot or (old self).is_reported(other))
   }
 
   @root.raise(whole_path, spot, height)
@@ -62,12 +73,19 @@ pub fn Profile.tallest(self, stretch: Stretch) -> Height {
 
 // Each reported spot in the stretch with its height, in the order that `walk` gives them.
 pub spec fn Profile.spots(self, stretch: Stretch) -> [(Spot, Height)] {
-  claim every item in result { stretch.has(item.0) and item.1 <= @height_at(item.0) }
-  claim every spot: Spot {
-    if stretch.has(spot) {
-      @height_at(spot) == 0 or result.has((spot, @height_at(spot)))
-    }
+  claim every item in result {
+    stretch.has(item.0) and @is_reported(item.0) and item.1 == @height_at(item.0)
   }
+
+  claim every spot: Spot {
+    if stretch.has(spot) and @is_reported(spot) { result.has((spot, @height_at(spot))) }
+  }
+
+  claim result.all_distinct(item => item.0.units)
+  claim result.size <= whole_path.end
+
+  proof lists_each_once(@root, whole_path, stretch)
+  proof pigeonhole_in_range(@root.spots(stretch), item => item.0.units, 0, whole_path.end)
 
   @root.spots(stretch)
 }
@@ -79,6 +97,8 @@ pub fn Profile.walk(self, stretch: Stretch) -> Walk {
 }
 
 pub fn Profile.has_report_in(self, stretch: Stretch) -> Bool {
+  claim result == any spot: Spot { stretch.has(spot) and @is_reported(spot) }
+
   var walk = @walk(stretch)
   walk.next() is not none
 }
@@ -90,6 +110,13 @@ spec fn Tree.height_at(self, spot: Spot) -> Height {
   if node.spot == spot { max(node.height, below) } else { below }
 }
 
+spec fn Tree.is_reported(self, spot: Spot) -> Bool {
+  claim result or @height_at(spot) == 0
+
+  :node(node) = self else return false
+  node.spot == spot or node.west.is_reported(spot) or node.east.is_reported(spot)
+}
+
 spec fn Tree.top(self) -> Height {
   if self is :node(node) { node.tallest } else { 0 }
 }
@@ -97,6 +124,8 @@ spec fn Tree.top(self) -> Height {
 spec fn Tree.is_well_formed(self, span: Span) -> Bool {
   :node(node) = self else return true
   span.has(node.spot)
+    and not node.west.is_reported(node.spot)
+    and not node.east.is_reported(node.spot)
     and node.tallest == max(node.height, max(node.west.top(), node.east.top()))
     and node.west.is_well_formed(span.west())
     and node.east.is_well_formed(span.east())
@@ -112,6 +141,18 @@ proof fn is_bounded(tree: Tree, span: Span) {
   if tree is :node(node) {
     is_bounded(node.west, span.west())
     is_bounded(node.east, span.east())
+  }
+}
+
+proof fn stays_in_span(tree: Tree, span: Span) {
+  require tree.is_well_formed(span)
+  claim every spot: Spot {
+    if tree.is_reported(spot) { span.has(spot) }
+  }
+
+  if tree is :node(node) {
+    stays_in_span(node.west, span.west())
+    stays_in_span(node.east, span.east())
   }
 }
 
@@ -140,6 +181,10 @@ fn Tree.raise(edit self, span: Span, spot: Spot, height: Height) {
   claim @height_at(spot) == max((old self).height_at(spot), height)
   claim every other: Spot {
     other == spot or @height_at(other) == (old self).height_at(other)
+  }
+
+  claim every other: Spot {
+    @is_reported(other) == (other == spot or (old self).is_reported(other))
   }
 
   :node(node) = edit self else {
@@ -178,16 +223,40 @@ fn Tree.tallest(self, span: Span, stretch: Stretch) -> Height {
 }
 
 spec fn Tree.spots(self, stretch: Stretch) -> [(Spot, Height)] {
-  claim every item in result { stretch.has(item.0) and item.1 <= @height_at(item.0) }
-  claim every spot: Spot {
-    if stretch.has(spot) {
-      @height_at(spot) == 0 or result.has((spot, @height_at(spot)))
-    }
-  }
-
   :node(node) = self else return []
   below = node.west.spots(stretch) + node.east.spots(stretch)
   if stretch.has(node.spot) { [(node.spot, node.height)] + below } else { below }
+}
+
+proof fn lists_each_once(tree: Tree, span: Span, stretch: Stretch) {
+  require tree.is_well_formed(span)
+  claim every item in tree.spots(stretch) {
+    stretch.has(item.0) and tree.is_reported(item.0) and item.1 == tree.height_at(item.0)
+  }
+
+  claim every spot: Spot {
+    if stretch.has(spot) and tree.is_reported(spot) {
+      tree.spots(stretch).has((spot, tree.height_at(spot)))
+    }
+  }
+
+  claim tree.spots(stretch).all_distinct(item => item.0.units)
+
+  if tree is :node(node) {
+    stays_in_span(node.west, span.west())
+    stays_in_span(node.east, span.east())
+    lists_each_once(node.west, span.west(), stretch)
+    lists_each_once(node.east, span.east(), stretch)
+  }
+}
+
+proof fn can_be_skipped(tree: Tree, span: Span, stretch: Stretch) {
+  require tree.is_well_formed(span)
+  claim if span.misses(stretch) { tree.spots(stretch).is_empty() }
+
+  stays_in_span(tree, span)
+  lists_each_once(tree, span, stretch)
+  if tree.spots(stretch).first() is some(item) { prove span.has(item.0) }
 }
 
 type Branch { tree: read Tree, span: Span }
@@ -215,6 +284,7 @@ pub Walk is Iterator {
     while @pending.pop() is some(branch) {
       invariant @remaining() == (old self).remaining()
 
+      proof can_be_skipped(branch.tree, branch.span, @stretch)
       if branch.tree is :node(node) and not branch.span.misses(@stretch) {
         @pending.push(Branch { tree: node.east, span: branch.span.east() })
         @pending.push(Branch { tree: node.west, span: branch.span.west() })

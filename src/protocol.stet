@@ -42,13 +42,13 @@ spec fn asks_for(line: [u8], request: Request) -> Bool {
       and words[0] == "clears"
       and words[1] == path
       and Meters.read(words[2]) == height
-    :look_up(:sight(path, link)) => asks_about(words, "sight", path, link.hop)
+    :look_up(:sight(path, link)) => asks_about(line, "sight", path, link.hop)
       and Meters.read(words[3]) == link.west
       and Meters.read(words[5]) == link.east
-    :look_up(:blockers(path, link)) => asks_about(words, "blockers", path, link.hop)
+    :look_up(:blockers(path, link)) => asks_about(line, "blockers", path, link.hop)
       and Meters.read(words[3]) == link.west
       and Meters.read(words[5]) == link.east
-    :look_up(:mast(path, plan)) => asks_about(words, "mast", path, plan.hop)
+    :look_up(:mast(path, plan)) => asks_about(line, "mast", path, plan.hop)
       and spells_antenna(words[3], plan.west)
       and spells_antenna(words[5], plan.east)
   }
@@ -59,7 +59,8 @@ spec fn spells_antenna(word: Str, height: Height?) -> Bool {
 }
 
 // All of a question about a link, but for the antennas' heights.
-spec fn asks_about(words: [Str], command: Str, path: PathName, hop: Hop) -> Bool {
+spec fn asks_about(line: [u8], command: Str, path: PathName, hop: Hop) -> Bool {
+  words = line.utf8_lossy().lower_ascii().word_list()
   words.size == 7
     and words[0] == command
     and words[1] == path

@@ -43,7 +43,13 @@ pub fn blockers(profile: Profile, link: Link) -> Blockers? {
   if not profile.has_report_in(link.hop.stretch()) { return none }
 
   var count = 0, listed = List<Obstacle>()
+  spec spots = profile.spots(link.hop.stretch())
+  spec var done = 0
   for (spot, height) in profile.walk(link.hop.stretch()) {
+    invariant 0 <= count <= done <= spots.size and _rest.remaining() == spots[done..]
+
+    prove spots[done] == (spot, height)
+    spec done += 1
     obstacle = link.obstacle(spot, height)
     if obstacle.blocks() {
       count += 1

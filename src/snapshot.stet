@@ -30,6 +30,15 @@ fn Survey.snapshot(self) -> List<Report> {
     height == 0 or result.has(Report { path, spot, height })
   }
 
+  // That includes each report of height 0, and no spot that has no report.
+  claim every path: PathName, spot: Spot {
+    if @is_reported(path, spot) {
+      result.has(Report { path, spot, height: @height_at(path, spot) })
+    }
+  }
+
+  claim every row in result { @is_reported(row.path, row.spot) }
+
   // It makes up no obstacle, and raises none.
   claim every row in result { row.height <= @height_at(row.path, row.spot) }
 
@@ -46,8 +55,17 @@ fn load(rows: [Report]) -> Survey {
     height == 0 or rows.has(Report { path, spot, height })
   }
 
+  claim every path: PathName, spot: Spot {
+    result.is_reported(path, spot) == any row in rows { row.path == path and row.spot == spot }
+  }
+
   var survey = Survey.new()
   for done, row in rows {
+    invariant every path: PathName, spot: Spot {
+      survey.is_reported(path, spot)
+        == any restored in rows[..done] { restored.path == path and restored.spot == spot }
+    }
+
     invariant every restored in rows[..done] {
       survey.height_at(restored.path, restored.spot) >= restored.height
     }
@@ -63,9 +81,10 @@ fn load(rows: [Report]) -> Survey {
   survey
 }
 
-// Loading a snapshot gives back exactly the heights that were stored.
+// Loading a snapshot gives back exactly the spots and heights that were stored.
 pub proof fn loads_back(survey: Survey, path: PathName, spot: Spot) {
   claim load(survey.snapshot()).height_at(path, spot) == survey.height_at(path, spot)
+  claim load(survey.snapshot()).is_reported(path, spot) == survey.is_reported(path, spot)
 }
 
 // A row, or a report in the log, is read from its bytes as it was written.

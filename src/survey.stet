@@ -32,14 +32,27 @@ pub type Survey { paths: Map<PathName, Profile> = Map() }
     every path: PathName, spot: Spot { @height_at(path, spot) >= (old self).height_at(path, spot) }
   }
 
+  // Nor is a report ever forgotten, even one of height 0.
+  claim every method {
+    every path: PathName, spot: Spot {
+      @is_reported(path, spot) or not (old self).is_reported(path, spot)
+    }
+  }
+
 // The stored height at a spot, or 0 if nobody has reported one.
 pub spec fn Survey.height_at(self, path: PathName, spot: Spot) -> Height {
   profile = @paths.get(path) else return 0
   profile.height_at(spot)
 }
 
+pub spec fn Survey.is_reported(self, path: PathName, spot: Spot) -> Bool {
+  profile = @paths.get(path) else return false
+  profile.is_reported(spot)
+}
+
 pub fn Survey.new() -> Survey {
   claim every path: PathName, spot: Spot { result.height_at(path, spot) == 0 }
+  claim every path: PathName, spot: Spot { not result.is_reported(path, spot) }
 
   Survey {}
 }
@@ -49,7 +62,8 @@ pub spec fn Survey.has_recorded(self, earlier: Survey, report: Report) -> Bool {
   every path: PathName, spot: Spot {
     before = earlier.height_at(path, spot)
     is_reported = path == report.path and spot == report.spot
-    @height_at(path, spot) == if is_reported { max(before, report.height) } else { before }
+    @is_reported(path, spot) == (is_reported or earlier.is_reported(path, spot))
+      and @height_at(path, spot) == if is_reported { max(before, report.height) } else { before }
   }
 }
 
