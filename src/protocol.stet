@@ -155,6 +155,12 @@ pub fn format_reply(reply: Reply) -> Text {
   claim (result == "YES") == (reply is :looked_up(:clears(true)))
   claim (result == "NO") == (reply is :looked_up(:clears(false)))
 
+  // A link is called clear exactly when its worst obstacle's margin is above zero.
+  claim result.starts_with("CLEAR") == (reply is :looked_up(:sight(worst)) and worst.margin > 0)
+  claim result.starts_with("BLOCKED") == (reply is :looked_up(:sight(worst)) and worst.margin <= 0)
+  claim (result == "NONE") == (reply is :looked_up(:mast(none)))
+  claim (result == "UNSURVEYED") == (reply is :looked_up(:unsurveyed))
+
   // A request that failed is told to retry, and is never given a height.
   claim if reply is :failed(_) { result.starts_with("RETRY ") }
 

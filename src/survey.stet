@@ -3,7 +3,7 @@ part snapshot
 
 import bytes { Bytes }
 import server/state_machine
-import ./link { Link, Obstacle, Plan }
+import ./link { Hop, Link, Obstacle, Plan }
 import ./profile { Profile }
 import ./sight { Blockers }
 import ./units { Height, PathName, Spot, Stretch }
@@ -95,6 +95,13 @@ fn Survey.clears(self, path: PathName, height: Height) -> Bool {
   @tallest(path, units.everywhere) < height
 }
 
+// What's known of a path, which is nothing if nobody has reported on it.
+spec fn Survey.profile(self, path: PathName) -> Profile { @paths.get(path) else Profile.new() }
+
+spec fn Survey.is_surveyed(self, path: PathName, hop: Hop) -> Bool {
+  any spot: Spot { hop.has(spot) and @is_reported(path, spot) }
+}
+
 fn Survey.sight(self, path: PathName, link: Link) -> Answer {
   profile = @paths.get(path) else return :unsurveyed
   :sight(sight.worst(profile, link) else return :unsurveyed)
@@ -123,6 +130,33 @@ pub fn Survey.answer(self, question: Question) -> Answer {
     result is :clears(is_clear) and is_clear == every spot: Spot { @height_at(path, spot) < height }
   }
 
+  claim if question is :sight(path, link) {
+    if @is_surveyed(path, link.hop) {
+      result is :sight(worst) and sight.is_worst(@profile(path), link, worst)
+    } else {
+      result is :unsurveyed
+    }
+  }
+
+  claim if question is :blockers(path, link) {
+    if @is_surveyed(path, link.hop) {
+      result is :blockers(found) and sight.are_blockers(@profile(path), link, found)
+    } else {
+      result is :unsurveyed
+    }
+  }
+
+  claim if question is :mast(path, plan) {
+    if @is_surveyed(path, plan.hop) {
+      result is :mast(found) and every mast: Height {
+        sight.is_clear(@profile(path), plan.link(mast))
+          == (found is some(lowest) and lowest <= mast)
+      }
+    } else {
+      result is :unsurveyed
+    }
+  }
+
   match question {
     :tallest(path, stretch) => :tallest(@tallest(path, stretch))
     :clears(path, height) => :clears(@clears(path, height))
@@ -130,4 +164,39 @@ pub fn Survey.answer(self, question: Question) -> Answer {
     :blockers(path, link) => @blockers(path, link)
     :mast(path, plan) => @mast(path, plan)
   }
+}
+
+// ## What a planner can rely on
+
+// A link that's called clear passes above every report in its stretch, with room for the beam.
+pub proof fn clear_means_no_report_blocks(survey: Survey, path: PathName, link: Link, spot: Spot) {
+  require link.hop.has(spot) and survey.is_reported(path, spot)
+  claim if survey.answer(:sight(path, link)) is :sight(worst) and worst.margin > 0 {
+    survey.height_at(path, spot).units < link.headroom(spot)
+  }
+}
+
+// No report raises a link's margin, or makes it unsurveyed again.
+pub proof fn no_report_raises_a_margin(
+  earlier: Survey,
+  later: Survey,
+  report: Report,
+  path: PathName,
+  link: Link,
+) {
+  require later.has_recorded(earlier, report)
+  claim if earlier.answer(:sight(path, link)) is :sight(before) {
+    later.answer(:sight(path, link)) is :sight(after) and after.margin <= before.margin
+  }
+}
+
+// SIGHT says CLEAR at the height that MAST gives, and at no lower one. After NONE, it never does.
+pub proof fn mast_is_the_lowest_that_clears(
+  survey: Survey,
+  path: PathName,
+  plan: Plan,
+  mast: Height,
+) {
+  claim (survey.answer(:sight(path, plan.link(mast))) is :sight(worst) and worst.margin > 0)
+    == (survey.answer(:mast(path, plan)) is :mast(some(lowest)) and lowest <= mast)
 }
