@@ -256,7 +256,6 @@ proof fn can_be_skipped(tree: Tree, span: Span, stretch: Stretch) {
 
   stays_in_span(tree, span)
   lists_each_once(tree, span, stretch)
-  if tree.spots(stretch).first() is some(item) { prove span.has(item.0) }
 }
 
 type Branch { tree: read Tree, span: Span }

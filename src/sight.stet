@@ -53,6 +53,7 @@ pub fn worst(profile: Profile, link: Link) -> Obstacle? {
 
   var found = try worst_reported(profile, link)
   for mark in first_mark(link.hop)..last_mark(link.hop) + 1 {
+    // A mark with a report above 0 never takes that report's place.
     invariant is_obstacle(profile, link.hop, found.spot) and is_accurate(profile, link, found)
     invariant every spot: Spot {
       if is_obstacle(profile, link.hop, spot)
@@ -95,7 +96,6 @@ fn worst_reported(profile: Profile, link: Link) -> Obstacle? {
         }
     }
 
-    prove spots[done] == (spot, height)
     spec done += 1
     obstacle = link.obstacle(spot, height)
     if found is some(other) and not obstacle.is_worse_than(other) { continue }
@@ -220,6 +220,8 @@ pub fn lowest_mast(profile: Profile, plan: Plan) -> Height? {
   spec var done = 0
   for (spot, height) in profile.walk(plan.hop.stretch()) {
     invariant 0 <= done <= spots.size and _rest.remaining() == spots[done..]
+
+    // Any lower mast is blocked, and this one gets over every spot so far.
     invariant every other: Height {
       if other < mast { not is_clear(profile, plan.link(other)) }
     }
