@@ -1,7 +1,7 @@
 # Notes
 
 ## Open questions
-None.
+- **Does the quarter of a second hold when many planners ask at once?** We take it to be about one question. They're answered one at a time, so beside 20 planners who kept asking about 100,000 spots, a request waited up to 0.6 seconds.
 
 ## Rules that must always hold
 1. A stored height only ever rises. A lower or repeated report leaves it as it was, and no report touches another spot or another path.
@@ -16,10 +16,6 @@ None.
 10. Those three say `UNSURVEYED` exactly when their stretch holds no report, so a misspelled path never looks clear to them.
 
 ## Other rules that a user would notice
-- An obstacle's margin is the line between the antennas, less the earth's bulge, the beam's room and its own height. Each is rounded once to the millimeter, against the link. A margin of zero or less blocks it, and of two equal margins the westmost is the worse.
-- `SIGHT` and `MAST` count each unreported multiple of 10 meters as an obstacle of height 0. `BLOCKERS` doesn't, and lists its worst 20.
-- With 100,000 reported spots in the stretch, a question about a link is answered within a quarter of a second.
-- A frequency is spelled like any other number, so `5.8000` is accepted and `5.8001` is refused.
 - `TALLEST` and `CLEARS` take an unknown path as empty, so to them a misspelled name looks like a clear path.
 - Reports are about the same spot only if their distances are equal to the millimeter. A finer number is refused, and never rounded.
 - A stretch whose ends are the wrong way round is refused.

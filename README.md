@@ -16,7 +16,7 @@ That prints `OK`, `OK`, `HEIGHT 18.5` and `NO`.
 
 There's no sign-in or encryption, and a report can't be taken back, so only let crews and planners reach the port. Stop the server with SIGTERM. After a crash, start and stop the same build once before you upgrade it.
 
-Once there's data, set `DATA_THERE=1`. Otherwise a mistyped `--data` starts an empty survey, in which every path is clear. If the server shares its machine, give it a memory limit, as in `STET_MEMORY=2G`.
+Once there's data, set `DATA_THERE=1`. Otherwise a mistyped `--data` starts an empty survey, in which `CLEARS` finds every path clear. If the server shares its machine, give it a memory limit, as in `STET_MEMORY=2G`.
 
 ## The protocol
 Each request is one line, and gets one line in reply. You can send many without waiting, and they're run and answered in order. Read the replies as you go if you send more than a few thousand, or both ends can end up waiting, until the server cuts you off after a minute.
@@ -26,30 +26,67 @@ Each request is one line, and gets one line in reply. You can send many without 
 | `REPORT path spot height` | `OK`, once that height or a greater one is saved for the spot |
 | `TALLEST path from to` | `HEIGHT h`, the greatest height in that stretch, ends included, or `HEIGHT 0` if it has none |
 | `CLEARS path height` | `YES` if the tallest on the whole path is below that height, and otherwise `NO` |
+| `SIGHT path from west to east ghz` | `CLEAR spot height margin` if nothing blocks the link, and otherwise `BLOCKED spot height margin`. Both give its worst obstacle |
+| `BLOCKERS path from west to east ghz` | `BLOCKERS n`, the count of reported spots that block the link, and then `spot height margin` for the worst 20 of them, worst first |
+| `MAST path from west to east ghz`, with `?` for `west`, `east` or both | `MAST h`, the lowest height that makes `SIGHT` say `CLEAR` in place of each `?`, or `NONE` if even 10000 doesn't |
 
 - A path's name is 1 to 64 ASCII letters, digits, dashes, underscores or dots. Names and commands ignore case, and a path needs no setting up.
-- Numbers are in meters. A spot is 0 to 1000000 from the west end, and a height is 0 to 10000.
-- A number is ASCII digits, and may have a sign, a decimal point and an exponent of up to three digits. Its value has to be a whole number of millimeters, so there can only be zeros after the third decimal place. `+5`, `.5`, `5.`, `1e2` and `1.5000000` are accepted, and `1.5001`, `1e-4`, `18,5`, `1_000` and `5m` are refused. A reply has the plain form, such as `0.5` or `100`.
+- Numbers are in meters. A spot is 0 to 1000000 from the west end, and a height is 0 to 10000. A frequency is in GHz, from 0.1 to 100.
+- A number is ASCII digits, and may have a sign, a decimal point and an exponent of up to three digits. Its value has to be a whole number of millimeters, or of megahertz, so there can only be zeros after the third decimal place. `+5`, `.5`, `5.`, `1e2` and `1.5000000` are accepted, and `1.5001`, `1e-4`, `18,5`, `1_000` and `5m` are refused. A reply has the plain form, such as `0.5` or `100`.
 - `ERR …` says what's wrong with a line, which changed nothing. After an unknown command or a line of over 1024 bytes, the server also closes the connection.
 - `RETRY …` means that the server is short of room or its disk is failing. After that, or a lost connection, a report may or may not have been saved. Send it again, which is always safe.
 
+## Checking a link
+A link has one antenna at spot `from` and height `west`, and the other at a greater spot `to` and height `east`. **All heights are taken from one level, since the server knows no terrain.** That goes for antennas and obstacles alike, so a tree on a hill has to be reported with the hill's height added to its own.
+
+This checks a 5 km link at 5.8 GHz, with antennas at 40 and 20 meters, and then finds how high the east one has to be:
+
+| Request | Reply |
+|-|-|
+| `SIGHT mesa 0 40 5000 20 5.8` | `UNSURVEYED` |
+| `REPORT mesa 2500 21` | `OK` |
+| `SIGHT mesa 0 40 5000 20 5.8` | `CLEAR 2500 21 3.807` |
+| `REPORT mesa 4000 23.5` | `OK` |
+| `SIGHT mesa 0 40 5000 20 5.8` | `BLOCKED 4000 23.5 -3.596` |
+| `BLOCKERS mesa 0 40 5000 20 5.8` | `BLOCKERS 1 4000 23.5 -3.596` |
+| `MAST mesa 0 40 5000 ? 5.8` | `MAST 24.497` |
+| `SIGHT mesa 0 40 5000 24.497 5.8` | `CLEAR 4000 23.5 0.001` |
+
+An obstacle's margin is line − bulge − room − its height. If it's `a` meters past `from` and `b` meters short of `to`, those are, to the millimeter:
+- the line between the antennas, (west × b + east × a) / (a + b), rounded down
+- the earth's bulge, a × b / 17000000, rounded up
+- the beam's room, which is 60% of the first Fresnel zone, 0.6 × √(0.3 × a × b / (ghz × (a + b))), rounded up.
+
+It blocks the link if its margin is zero or less. The worst obstacle has the least margin, and a tie goes to the westmost.
+
+The obstacles are the reported spots from `from` to `to`, ends included. Bare ground can block a long link too, so each unreported multiple of 10 meters in that stretch is an obstacle of height 0. `BLOCKERS` leaves those out, so it can say 0 for a link that's blocked.
+
+If the stretch holds no report, all three questions get `UNSURVEYED`. A crew that found nothing can report a height of 0, which counts.
+
 ## What's proved
 **Heights and answers,** in memory:
-- The step that the log runs for a report leaves its spot with the higher of the stored and the reported height, and changes no other spot or path. So a lower or repeated report changes no height. No method of the survey lowers one.
+- The step that the log runs for a report leaves its spot with the higher of the stored and the reported height, and changes no other spot or path. So a lower or repeated report changes no height. No method of the survey lowers one, or forgets a report, even one of height 0.
 - The tallest over a stretch is the greatest stored height inside it, or zero if there's none.
 - A path is called clear exactly when its tallest is below the height that was asked about.
 
-That the engine puts each question to this code is only tested.
+**Links,** in memory:
+- The line, the bulge, the room and the margin are exactly as given above.
+- `SIGHT` finds the worst obstacle, with its true height and margin. So a link is never clear while a stored report blocks it, and no report raises its margin.
+- `BLOCKERS` counts each reported spot that blocks the link once, and lists the worst 20 in order, or all if there are fewer.
+- `SIGHT` finds a link clear at the height that `MAST` gives, and at no lower one. If `MAST` finds none, no height clears it.
+- All three find a stretch unsurveyed exactly when it holds no report.
+
+A question can't change the survey, since it's only given it to read. That the engine puts each question to this code is only tested.
 
 **Snapshots:**
-- A snapshot's rows have every stored height, and none that's higher than what's stored. Loading those rows gives back exactly the same heights.
+- A snapshot's rows have every reported spot with its stored height, even if that's 0. They have no other spot, and no higher height. Loading those rows gives back exactly the same spots and heights.
 - A row or a logged report is read from its bytes as it was written.
 
 These stop at the rows. Writing them to disk, handing them back at a start and replacing the old log are the work of Stet's `state_machine`, and are only tested here.
 
 **Lines and replies:**
 - A line is only read as a request if it has that command, path and numbers, and a line that spells a valid request is never refused by the parser. The limits that make a request valid are only tested, and what a number's spelling means is left to Stet's `Decimal.read`.
-- The reply is `OK` exactly when the engine says that it saved that very report, and `YES` or `NO` exactly when it gives that answer. When the engine fails, the reply is `RETRY`.
+- The reply is `OK` exactly when the engine says that it saved that very report, and `YES`, `NO`, `NONE` or `UNSURVEYED` exactly when it gives that answer. It's `CLEAR` exactly when the worst obstacle's margin is above zero, and `BLOCKED` when it isn't. When the engine fails, the reply is `RETRY`.
 - Parsing a line, recording a report and answering a question can't panic, as long as memory and the stack don't run out.
 
 These stop at one line and one reply. Splitting the input into lines, passing them to the engine and sending the replies in order are only tested.
@@ -58,19 +95,21 @@ These stop at one line and one reply. Splitting the input into lines, passing th
 In simulation:
 - That answers to crews and planners who act at once fit some sequential order, so that each reflects the reports acknowledged before it.
 - That acknowledged reports outlast restarts, crashes, power failures and bad disks, even in the middle of a backlog or of compacting the log.
+- That a question about a link writes nothing, and doesn't wait for the lines behind it.
 - That each line of a batch gets its own reply, even if only some of them fail.
 - The three timeouts, the limit on a line's length, and turning away HTTP and TLS.
 
 In plain tests:
-- Which spellings of a number are accepted, the height in a `HEIGHT` reply, and which `ERR` a bad line gets.
+- Which spellings of a number are accepted, how the numbers in a `HEIGHT`, `CLEAR`, `BLOCKED`, `BLOCKERS` or `MAST` reply are written, and which `ERR` a bad line gets.
 - That a path's tree stays shallow, so that the stack doesn't run out.
 
 On the built server, by the scripts in test/:
 - 200 crews report at once, and their heights outlast a kill and a shutdown.
+- With 100,000 reported spots in its stretch, each question about a link is answered within a quarter of a second.
 - With its memory full, it says `RETRY` to reports, still answers questions, and restarts with every acknowledged height.
 - With no room for another connection, it tells a new client to retry and keeps serving the others.
 
-All heights are held in memory. In a trial by hand, 5 million spots took 300 MB and 22 seconds to report. At that size, replies pause for about a second whenever the log is compacted.
+All heights are held in memory. In a trial by hand, 5 million spots took 300 MB and 22 seconds to report. At that size, replies pause for about a second whenever the log is compacted. A question about a link took about 20 ms with 100,000 spots in its stretch, and up to a second with 3 million. Other clients wait for that long.
 
 ## The code
-In src/, **main.stet** starts the server, **talk.stet** handles each connection, and **protocol.stet** reads and writes lines. **state.stet** keeps the log, **survey.stet** has the rules for reports and questions, **snapshot.stet** turns the survey into rows and back, **profile.stet** has the tree for one path, and **units.stet** has the names and measures.
+In src/, **main.stet** starts the server, **talk.stet** handles each connection, and **protocol.stet** reads and writes lines. **state.stet** keeps the log, **survey.stet** has the rules for reports and questions, **sight.stet** finds what stands in a link's way, **link.stet** has its geometry, **snapshot.stet** turns the survey into rows and back, **profile.stet** has the tree for one path, and **units.stet** has the names and measures.
