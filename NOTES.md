@@ -1,7 +1,7 @@
 # Notes
 
 ## Open questions
-- **Does the quarter of a second hold when many planners ask at once?** We take it to be about one question. They're answered one at a time, so beside 20 planners who kept asking about 100,000 spots, a request waited up to 0.6 seconds.
+- **Should `ALIAS` accept a name that already holds reports of its own?** The ticket's replies say `OK`, and rules 1, 4 and 5 don't let those reports be hidden. So the two paths become one, with the reports and the names of both, and the greater height where both have a spot. That can't be undone, so a mistaken `ALIAS lake mesa` mixes two real paths for good. Refusing it would keep the rules too, but then a path that was reported under both its names could never be joined.
 
 ## Rules that must always hold
 1. A stored height only ever rises. A lower or repeated report leaves it as it was, and no report touches another spot or another path.
@@ -14,9 +14,15 @@
 8. `SIGHT` says `CLEAR` at the height that `MAST` gives, and at no lower one.
 9. `SIGHT`, `BLOCKERS` and `MAST` change nothing that's stored.
 10. Those three say `UNSURVEYED` exactly when their stretch holds no report, so a misspelled path never looks clear to them.
+11. A question gets the same answer by any of a path's names, and a report by any of them is a report on that path.
+12. An acknowledged alias is for good, and outlasts a restart, a crash or a power failure. So every `ALIAS` is logged before its `OK`, even one that's sent again.
+13. No alias lowers a height or hides a report, by whichever name it was made or is asked about.
+14. An `ALIAS` that gets `ERR` or `UNSURVEYED` changes no name and no height.
 
 ## Other rules that a user would notice
 - `TALLEST` and `CLEARS` take an unknown path as empty, so to them a misspelled name looks like a clear path.
+- A path's first name isn't an alias. So after `ALIAS hop-7 mesa`, `ALIAS hop-7 lake` is refused, but `ALIAS mesa lake` makes all three one path.
+- The quarter of a second for a question about a link is about one question. Planners who ask at once take turns.
 - Reports are about the same spot only if their distances are equal to the millimeter. A finer number is refused, and never rounded.
 - A stretch whose ends are the wrong way round is refused.
 - A line ends with LF or CR LF. A blank one gets no reply, and one that's unfinished when the connection closes is dropped.
@@ -25,5 +31,5 @@
 - New clients wait while the server is flat out, for as long as that lasts.
 - There's no quota, so one client can hold every connection, or report until memory is full. Nothing is ever deleted.
 - A connection that begins as HTTP or TLS is closed with no reply, so that a web page can't send reports. If its first line passes 1024 bytes before that can be told, it's closed with `ERR line too long`, like any other.
-- When the disk or memory is nearly full, every report gets `RETRY`, even a resend, and questions are still answered. With as little as 16 MB, a connection can also be dropped just as memory fills.
-- Questions are answered after a crash, even while the disk is too full to save the log again. If the disk had also failed a sync, a planner can then see a height that was never acknowledged, and that a power failure takes away.
+- When the disk or memory is nearly full, every report and every well-formed `ALIAS` gets `RETRY`, even a resend or one that would be refused, and questions are still answered. With as little as 16 MB, a connection can also be dropped just as memory fills.
+- Questions are answered after a crash, even while the disk is too full to save the log again. If the disk had also failed a sync, a planner can then see a height or an alias that was never acknowledged, and that a power failure takes away.
