@@ -1,4 +1,5 @@
 // These tests run the real main on a simulated network, disk and clock.
+import codec
 import concurrency_check
 import sim
 import tasks
@@ -366,6 +367,43 @@ test "heights are kept through any kind of restart" {
     start([])
     expect send("planner", "TALLEST ridge 0 899\nTALLEST ridge 341 900\nTALLEST lake 0 900")
       == "HEIGHT 18.5\nHEIGHT 9\nHEIGHT 4"
+  })
+}
+
+// The snapshot that the last build without aliases left, after four reports on mesa and one on
+// lake.
+const old_snapshot_hex: List<Text> = [
+  "0a".repeat(46),
+  "32323530373935353637202332203138380a0a333437343536353239332030205283ff6eb1c978d519906544",
+  "6d6573611a20300583ff6eb1c978d5190852446d6573611aa0252683ff6eb1c978d519cc5b446d6573611a00",
+  "093d83ff6eb1c978d519324b446d6573611ac0304683ff6eb1c978d500446c616b651aa086010a0a32313834",
+  "3231333439362031200a",
+]
+
+fn with_old_data(scene: fn()) {
+  empty_log = concat(["\n{"-".repeat(62)}\n"])
+  snapshot = codec.from_hex(old_snapshot_hex.join("")) else panic("the snapshot isn't hex")
+  scenarios.run(
+    main,
+    settings: ["--listen", "127.0.0.1:8090"],
+    files: [("data/state_machine.0", empty_log[..]), ("data/state_machine.1", snapshot[..])],
+    scene,
+  )
+}
+
+test "data that was saved as bare reports still opens, and can be added to" {
+  with_old_data(() => {
+    expect send("crew", "REPORT mesa 5000 30") == "OK"
+    if each(false, true) { kill() } else { send_sigterm() }
+    start([])
+    expect_replies("planner", [
+      ("TALLEST mesa 0 4999", "HEIGHT 26"),
+      ("TALLEST mesa 0 5000", "HEIGHT 30"),
+      ("TALLEST mesa 2500 2500", "HEIGHT 21"),
+      ("TALLEST mesa 4000 4000", "HEIGHT 23.5"),
+      ("TALLEST mesa 4600 4600", "HEIGHT 19.25"),
+      ("SIGHT lake 0 30 40000 30 5.8", "BLOCKED 19920 0 -7.176"),
+    ])
   })
 }
 

@@ -2,7 +2,7 @@
 import ./link { Hop, Link, Obstacle, Plan }
 import ./sight { Blockers }
 import ./state { Reply, Request }
-import ./survey { Report }
+import ./survey { Entry, Report }
 import ./units { Frequency, Gigahertz, Height, Meters, PathName, Spot, Stretch }
 
 pub const max_line_size = 1024
@@ -28,7 +28,7 @@ pub table Mistake | reply: Str {
 spec fn asks_for(line: [u8], request: Request) -> Bool {
   words = line.utf8_lossy().lower_ascii().word_list()
   match request {
-    :execute(report) => words.size == 4
+    :execute(Entry { change: :report(report) }) => words.size == 4
       and words[0] == "report"
       and words[1] == report.path
       and Meters.read(words[2]) == report.spot
@@ -82,11 +82,8 @@ pub fn parse(line: [u8]) -> Request fails Mistake {
 
   text = line.utf8_lossy().lower_ascii()
   match text.words().list() {
-    ["report", path, spot, height] => :execute(Report {
-      path: parse_path(path),
-      spot: parse_spot(spot),
-      height: parse_height(height),
-    })
+    ["report", path, spot, height] =>
+      :execute(Entry { change: :report(parse_report(path, spot, height)) })
     ["tallest", path, from, to] => :look_up(:tallest(parse_path(path), parse_stretch(from, to)))
     ["clears", path, height] => :look_up(:clears(parse_path(path), parse_height(height)))
     ["sight", path, from, west, to, east, ghz] =>
@@ -103,6 +100,10 @@ pub fn parse(line: [u8]) -> Request fails Mistake {
     ["mast", ..] => fail Mistake.mast_usage
     else => fail Mistake.unknown
   }
+}
+
+fn parse_report(path: Str, spot: Str, height: Str) -> Report {
+  Report { path: parse_path(path), spot: parse_spot(spot), height: parse_height(height) }
 }
 
 fn parse_path(word: Str) -> PathName { PathName.of(word) else fail Mistake.path }

@@ -1,19 +1,21 @@
+fn reporting(report: Report) -> Request { :execute(Entry { change: :report(report) }) }
+
 test "a report is read whatever its case and spacing" {
   expect parse(each("REPORT ridge-7 340 18.5", " report\tRidge-7  340.0 18.500 "))
-    == :execute(Report { path: "ridge-7", spot: 340, height: 18.5 })
+    == reporting(Report { path: "ridge-7", spot: 340, height: 18.5 })
 }
 
 test "a report can be at either limit" {
   longest: PathName = "a".repeat(64)
-  expect parse("REPORT a 0 0") == :execute(Report { path: "a", spot: 0, height: 0 })
+  expect parse("REPORT a 0 0") == reporting(Report { path: "a", spot: 0, height: 0 })
   expect parse("REPORT {longest} 1000000 10000")
-    == :execute(Report { path: longest, spot: 1_000_000, height: 10_000 })
+    == reporting(Report { path: longest, spot: 1_000_000, height: 10_000 })
 }
 
 // Reads `word` in each place where a line has a number.
 fn expect_read_as(word: Str, number: Height) {
   expect parse("REPORT a {word} {word}")
-    == :execute(Report { path: "a", spot: number, height: number })
+    == reporting(Report { path: "a", spot: number, height: number })
   expect parse("TALLEST a {word} {word}")
     == :look_up(:tallest("a", Stretch { from: number, to: number }))
   expect parse("CLEARS a {word}") == :look_up(:clears("a", number))
@@ -47,7 +49,7 @@ test "a number is refused if it's written any other way, or isn't whole millimet
 
 test "any request is read as it was written" (report: Report, stretch: Stretch) {
   Report { path, spot, height } = copy report
-  expect parse("REPORT {path} {spot} {height}") == :execute(report)
+  expect parse("REPORT {path} {spot} {height}") == reporting(report)
   expect parse("TALLEST {path} {stretch.from} {stretch.to}") == :look_up(:tallest(path, stretch))
   expect parse("CLEARS {path} {height}") == :look_up(:clears(path, height))
 }

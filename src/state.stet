@@ -1,7 +1,7 @@
 // The survey that all connections share, saved as a log of reports.
 import error
 import server/state_machine
-import ./survey { Answer, Question, Report, Survey }
+import ./survey { Answer, Entry, Question, Survey }
 
 pub data Recorded {}
 
@@ -9,10 +9,10 @@ pub data Recorded {}
 // since after a crash the height that's already in memory may not be on the disk.
 pub data Refusal {}
 
-pub type Request = state_machine.Call<Report, Question>
+pub type Request = state_machine.Call<Entry, Question>
 pub type Reply = state_machine.Reply<Recorded, Refusal, Answer>
 
-pub shared port Engine = state_machine.Machine<Survey, Report, Question, Recorded, Refusal, Answer>
+pub shared port Engine = state_machine.Machine<Survey, Entry, Question, Recorded, Refusal, Answer>
 
 // Loads the survey from `folder`, and keeps it for as long as `serve` runs.
 pub fn run(folder: Path, serve: concurrent fn() fails error.Error) {
@@ -20,12 +20,17 @@ pub fn run(folder: Path, serve: concurrent fn() fails error.Error) {
     Engine,
     folder,
     Survey.new,
-    execute: (survey, report) => {
+    execute: (survey, entry) => {
       // The log runs this for each report, and again after a crash. It's never refused, and
       // leaves its spot with the higher of its two heights and every other as it was.
-      claim succeeds and survey.has_recorded(old survey, report)
+      claim if entry.change is :report(report) {
+        succeeds and survey.has_recorded(old survey, report)
+      }
 
-      survey.record(report)
+      match entry.change {
+        :report(report) => survey.record(report)
+      }
+
       Recorded {}
     },
     look_up: Survey.answer,

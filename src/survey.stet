@@ -11,6 +11,17 @@ import ./units { Height, PathName, Spot, Stretch }
 pub data Report { path: PathName, spot: Spot, height: Height }
 pub Report is Bytes
 
+pub type Change = report(Report)
+
+// What the log and a snapshot are made of. Earlier builds saved bare reports.
+pub data Entry { change: Change }
+
+pub Entry is Bytes {
+  is_saved = true
+  version = 2
+  fn upgrade(take old: Report) -> Entry { Entry { change: :report(old) } }
+}
+
 pub type Question =
   | tallest(PathName, Stretch)
   | clears(PathName, Height)
