@@ -61,6 +61,27 @@ pub fn Profile.raise(edit self, spot: Spot, height: Height) {
   @root.raise(whole_path, spot, height)
 }
 
+// Takes in all of `other`'s reports.
+pub fn Profile.merge(edit self, take other: Profile) {
+  claim every spot: Spot {
+    @height_at(spot) == max((old self).height_at(spot), (old other).height_at(spot))
+      and @is_reported(spot) == ((old self).is_reported(spot) or (old other).is_reported(spot))
+  }
+
+  if @has_fewer_spots(other) { swap(edit self, edit other) }
+  @root.absorb(take other.root)
+}
+
+// This only walks as far as the smaller of the two goes.
+fn Profile.has_fewer_spots(self, other: Profile) -> Bool {
+  var own = @walk(units.everywhere)
+  for _ in other.walk(units.everywhere) {
+    if own.next() is none { return true }
+  }
+
+  false
+}
+
 pub fn Profile.tallest(self, stretch: Stretch) -> Height {
   claim every spot: Spot {
     if stretch.has(spot) { @height_at(spot) <= result }
@@ -200,6 +221,21 @@ fn Tree.raise(edit self, span: Span, spot: Spot, height: Height) {
   } else {
     node.east.raise(span.east(), spot, height)
   }
+}
+
+// Frees each of `other`'s nodes as it goes, since there may be no memory for a second copy.
+fn Tree.absorb(edit self, take other: Tree) {
+  proved require @is_well_formed(whole_path)
+  claim @is_well_formed(whole_path)
+  claim every spot: Spot {
+    @height_at(spot) == max((old self).height_at(spot), (old other).height_at(spot))
+      and @is_reported(spot) == ((old self).is_reported(spot) or (old other).is_reported(spot))
+  }
+
+  :node(node) = take other else return
+  @raise(whole_path, node.spot, node.height)
+  @absorb(take node.west)
+  @absorb(take node.east)
 }
 
 // This only goes below the nodes that an end of the stretch cuts through, of which each level has

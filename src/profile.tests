@@ -74,3 +74,23 @@ test "a walk over a stretch gives just the spots inside it" (posts: List<u8>, a:
   expect profile.walk(stretch).map(item => item.0).sorted()
     == inside.map(post => millimeters(spacing * post)).sorted()
 }
+
+test "a merged profile is as if it had been given both sets of reports" (
+  first: List<(u8, Height)>,
+  second: List<(u8, Height)>,
+) {
+  spacing = each(1, 3_900_000)
+  var merged = Profile.new(), other = Profile.new(), both = Profile.new()
+  for (post, height) in first { merged.raise(millimeters(spacing * post), height) }
+  for (post, height) in second { other.raise(millimeters(spacing * post), height) }
+  for (post, height) in first + second { both.raise(millimeters(spacing * post), height) }
+
+  expect merged.has_fewer_spots(other)
+    == (merged.walk(units.everywhere).count() < other.walk(units.everywhere).count())
+
+  merged.merge(other)
+  expect merged.walk(units.everywhere).list().sorted()
+    == both.walk(units.everywhere).list().sorted()
+  expect merged.tallest(units.everywhere) == both.tallest(units.everywhere)
+  expect merged.root.depth() <= 31
+}
