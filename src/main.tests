@@ -20,6 +20,17 @@ fn send(connection: Str, lines: Str) -> Text {
   write_bytes(connection, "{lines}\n", 10s).bytes().utf8_lossy().trim_end()
 }
 
+// SIGTERM leaves a snapshot, and the others leave a log to run again.
+fn restart_each_way() {
+  match each(0..3) {
+    0 => send_sigterm()
+    1 => kill()
+    else => power_loss()
+  }
+
+  start([])
+}
+
 test "higher, lower and repeated reports are all acknowledged, and the highest stands" {
   with_server(() => {
     for (height, stored) in [("18.5", "18.5"), ("20", "20"), ("12", "20"), ("20", "20")] {
@@ -195,13 +206,7 @@ test "an obstacle at an antenna's own spot counts" {
 test "a report of 0 counts after any kind of restart, and bare ground blocks a long link" {
   with_server(() => {
     expect send("crew", "REPORT lake 100 0") == "OK"
-    match each(0..3) {
-      0 => send_sigterm()
-      1 => kill()
-      else => power_loss()
-    }
-
-    start([])
+    restart_each_way()
     expect_replies("planner", [
       ("SIGHT lake 0 30 40000 30 5.8", "BLOCKED 19920 0 -7.176"),
       ("BLOCKERS lake 0 30 40000 30 5.8", "BLOCKERS 0"),
@@ -356,15 +361,7 @@ test "heights are kept through any kind of restart" {
   with_server(() => {
     reports = "REPORT ridge 340 18.5\nREPORT ridge 900 7\nREPORT lake 340 4\nREPORT ridge 900 9"
     expect send("crew", reports) == "OK\nOK\nOK\nOK"
-
-    // SIGTERM leaves a snapshot, and the others leave a log to run again.
-    match each(0..3) {
-      0 => send_sigterm()
-      1 => kill()
-      else => power_loss()
-    }
-
-    start([])
+    restart_each_way()
     expect send("planner", "TALLEST ridge 0 899\nTALLEST ridge 341 900\nTALLEST lake 0 900")
       == "HEIGHT 18.5\nHEIGHT 9\nHEIGHT 4"
   })
@@ -583,6 +580,100 @@ test "whatever fails, two crews' backlogs keep what was acknowledged, and a rese
     }
 
     expect read_ridge("auditor", count) == List.filled(count, true)
+  })
+}
+
+// ## Aliases
+
+const name_taken = "ERR name: it's already an alias for another path"
+
+test "a path goes by its aliases, on every connection and after any kind of restart" {
+  with_old_data(() => {
+    expect send("first", "SIGHT hop-7 0 40 5000 20 5.8") == "UNSURVEYED"
+    expect send("first", "ALIAS hop-7 mesa") == "OK"
+    expect_replies("second", [
+      ("SIGHT hop-7 0 40 5000 20 5.8", "BLOCKED 4000 23.5 -3.596"),
+      ("TALLEST HOP-7 0 5000", "HEIGHT 26"),
+      ("CLEARS hop-7 20", "NO"),
+      ("REPORT hop-7 3000 27", "OK"),
+      ("SIGHT mesa 0 40 5000 20 5.8", "BLOCKED 3000 27 -4.081"),
+      (
+        "BLOCKERS hop-7 0 40 5000 20 5.8",
+        "BLOCKERS 3 3000 27 -4.081 4000 23.5 -3.596 4600 19.25 -0.377",
+      ),
+      ("MAST hop-7 0 40 5000 ? 5.8", "MAST 26.804"),
+      ("alias L-0412 Hop-7\nREPORT l-0412 1200 9.5\nTALLEST mesa 1000 2000", "OK\nOK\nHEIGHT 9.5"),
+      ("ALIAS hop-7 mesa", "OK"),
+      ("ALIAS hop-7 l-0412", "OK"),
+      ("ALIAS hop-7 lake", name_taken),
+      ("TALLEST hop-7 0 5000", "HEIGHT 27"),
+      ("ALIAS pond lkae", "UNSURVEYED"),
+      ("ALIAS pond lake", "OK"),
+      ("SIGHT pond 0 30 40000 30 5.8", "BLOCKED 19920 0 -7.176"),
+    ])
+
+    restart_each_way()
+    expect_replies("third", [
+      ("TALLEST l-0412 0 5000", "HEIGHT 27"),
+      ("REPORT pond 700 3", "OK"),
+      ("TALLEST lake 0 1000", "HEIGHT 3"),
+    ])
+  })
+}
+
+test "an alias that's refused changes nothing, and the connection carries on" {
+  with_server(() => {
+    report_mesa()
+    expect send("planner", "REPORT lake 100 0\nALIAS hop-7 mesa") == "OK\nOK"
+    for (line, reply) in [
+      ("ALIAS butte", "ERR usage: ALIAS name path"),
+      ("ALIAS butte mesa lake", "ERR usage: ALIAS name path"),
+      ("ALIAS butte/2 mesa", "ERR path: use 1 to 64 letters, digits, dashes, underscores or dots"),
+      ("ALIAS butte butte", "UNSURVEYED"),
+      ("ALIAS butte msea", "UNSURVEYED"),
+      ("ALIAS mesa butte", "UNSURVEYED"),
+      ("ALIAS hop-7 msea", "UNSURVEYED"),  // This comes before the name's being taken.
+      ("ALIAS hop-7 lake", name_taken),
+    ] {
+      expect send("planner", line) == reply
+      expect not write_bytes("planner", "", 1s).is_closed()
+    }
+
+    expect send("planner", "TALLEST butte 0 5000\nREPORT msea 1 2") == "HEIGHT 0\nOK"
+    restart_each_way()
+    for (path, tallest) in [("butte", 0), ("mesa", 26), ("hop-7", 26), ("lake", 0), ("msea", 2)] {
+      expect send("auditor", "TALLEST {path} 0 5000") == "HEIGHT {tallest}"
+    }
+  })
+}
+
+test "a path's first name can be given as an alias for itself" {
+  with_server(() => {
+    report_mesa()
+    expect send("planner", "ALIAS mesa MESA\nALIAS hop-7 mesa\nALIAS mesa hop-7") == "OK\nOK\nOK"
+    expect send("planner", "TALLEST mesa 0 5000\nTALLEST hop-7 0 5000") == "HEIGHT 26\nHEIGHT 26"
+  })
+}
+
+test "a name that has reports and aliases of its own brings them to the path" {
+  with_server(() => {
+    report_mesa()
+    expect_replies("crew", [
+      ("REPORT hop-7 340 12\nREPORT hop-7 2500 30\nREPORT hop-7 9000 0", "OK\nOK\nOK"),
+      ("ALIAS l-0412 hop-7", "OK"),
+      ("ALIAS hop-7 mesa", "OK"),
+      ("ALIAS l-0412 mesa", "OK"),
+    ])
+
+    restart_each_way()
+    expect send("planner", "REPORT l-0412 7000 5") == "OK"
+    for path in ["mesa", "hop-7", "l-0412"] {
+      for (spot, height) in [(340, 26), (2500, 30), (4600, 14), (7000, 5)] {
+        expect send("planner", "TALLEST {path} {spot} {spot}") == "HEIGHT {height}"
+      }
+
+      expect send("planner", "SIGHT {path} 9000 1 9001 5 100") == "CLEAR 9000 0 1"
+    }
   })
 }
 

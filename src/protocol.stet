@@ -2,7 +2,7 @@
 import ./link { Hop, Link, Obstacle, Plan }
 import ./sight { Blockers }
 import ./state { Reply, Request }
-import ./survey { Entry, Report }
+import ./survey { Alias, Entry, Report }
 import ./units { Frequency, Gigahertz, Height, Meters, PathName, Spot, Stretch }
 
 pub const max_line_size = 1024
@@ -11,6 +11,7 @@ pub const max_line_size = 1024
 pub table Mistake | reply: Str {
   unknown         | "ERR unknown command"
   report_usage    | "ERR usage: REPORT path spot height"
+  alias_usage     | "ERR usage: ALIAS name path"
   tallest_usage   | "ERR usage: TALLEST path from to"
   clears_usage    | "ERR usage: CLEARS path height"
   sight_usage     | "ERR usage: SIGHT path from west to east ghz"
@@ -33,6 +34,8 @@ spec fn asks_for(line: [u8], request: Request) -> Bool {
       and words[1] == report.path
       and Meters.read(words[2]) == report.spot
       and Meters.read(words[3]) == report.height
+    :execute(Entry { change: :alias(alias) }) =>
+      words.size == 3 and words[0] == "alias" and words[1] == alias.name and words[2] == alias.path
     :look_up(:tallest(path, stretch)) => words.size == 4
       and words[0] == "tallest"
       and words[1] == path
@@ -84,6 +87,8 @@ pub fn parse(line: [u8]) -> Request fails Mistake {
   match text.words().list() {
     ["report", path, spot, height] =>
       :execute(Entry { change: :report(parse_report(path, spot, height)) })
+    ["alias", name, path] =>
+      :execute(Entry { change: :alias(Alias { name: parse_path(name), path: parse_path(path) }) })
     ["tallest", path, from, to] => :look_up(:tallest(parse_path(path), parse_stretch(from, to)))
     ["clears", path, height] => :look_up(:clears(parse_path(path), parse_height(height)))
     ["sight", path, from, west, to, east, ghz] =>
@@ -93,6 +98,7 @@ pub fn parse(line: [u8]) -> Request fails Mistake {
     ["mast", path, from, west, to, east, ghz] =>
       :look_up(:mast(parse_path(path), parse_plan(from, west, to, east, ghz)))
     ["report", ..] => fail Mistake.report_usage
+    ["alias", ..] => fail Mistake.alias_usage
     ["tallest", ..] => fail Mistake.tallest_usage
     ["clears", ..] => fail Mistake.clears_usage
     ["sight", ..] => fail Mistake.sight_usage
@@ -149,7 +155,7 @@ fn parse_antenna(word: Str) -> Height? {
 }
 
 pub fn format_reply(reply: Reply) -> Text {
-  // OK is said exactly when the engine has saved this very report in its log.
+  // OK is said exactly when the engine has saved this very report or alias in its log.
   claim (result == "OK") == (reply is :answered(_))
 
   // A planner is told YES or NO exactly when the survey said so.
@@ -160,7 +166,8 @@ pub fn format_reply(reply: Reply) -> Text {
   claim result.starts_with("CLEAR") == (reply is :looked_up(:sight(worst)) and worst.margin > 0)
   claim result.starts_with("BLOCKED") == (reply is :looked_up(:sight(worst)) and worst.margin <= 0)
   claim (result == "NONE") == (reply is :looked_up(:mast(none)))
-  claim (result == "UNSURVEYED") == (reply is :looked_up(:unsurveyed))
+  claim (result == "UNSURVEYED") == (reply is :looked_up(:unsurveyed) | :refused(:unsurveyed))
+  claim result.starts_with("ERR ") == (reply is :refused(:taken))
 
   // A request that failed is told to retry, and is never given a height.
   claim if reply is :failed(_) { result.starts_with("RETRY ") }
@@ -175,8 +182,9 @@ pub fn format_reply(reply: Reply) -> Text {
     :looked_up(:blockers(blockers)) => "BLOCKERS {format_blockers(blockers)}"
     :looked_up(:mast(some(height))) => "MAST {format_meters(height)}"
     :looked_up(:mast(none)) => "NONE"
-    :looked_up(:unsurveyed) => "UNSURVEYED"
-    :refused(_) | :failed(_) => "RETRY unavailable"
+    :looked_up(:unsurveyed) | :refused(:unsurveyed) => "UNSURVEYED"
+    :refused(:taken) => "ERR name: it's already an alias for another path"
+    :failed(_) => "RETRY unavailable"
   }
 }
 

@@ -151,3 +151,18 @@ test "a link is only clear if its margin is above zero, and a margin is written 
     "BLOCKED 340 18.5 -10",
   ]
 }
+
+// ## Aliases
+
+test "any alias is read as it was written, whatever its case" (alias: Alias) {
+  line = "alias {alias.name} {alias.path}"
+  expect parse(each(line, line.upper_ascii())) == :execute(Entry { change: :alias(alias) })
+}
+
+test "a bad alias is told what's wrong with it" {
+  expect parse(each("ALIAS", "ALIAS a", "ALIAS a b c")) fails :alias_usage
+  for word in ["a/b", "é", "?", "a".repeat(65)] {
+    expect parse("ALIAS {word} a") fails :path
+    expect parse("ALIAS a {word}") fails :path
+  }
+}

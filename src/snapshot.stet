@@ -1,7 +1,8 @@
 // How the survey is saved when its log is compacted, and the proof that no height is lost by it.
 part of survey
 
-// A snapshot has one report for each spot, so it doesn't depend on how they're held in memory.
+// A snapshot has one report for each spot, and then the aliases, so it doesn't depend on how
+// they're held in memory.
 pub Survey is state_machine.InRows {
   Row = Entry
 
@@ -9,17 +10,24 @@ pub Survey is state_machine.InRows {
     for path, profile in @paths {
       for (spot, height) in profile.walk(units.everywhere) { save(report_row(path, spot, height)) }
     }
+
+    for name, path in @aliases.targets { save(alias_row(name, path)) }
   }
 
   fn restore(edit self, row: Entry) {
     match row.change {
       :report(report) => @record(report)
+      :alias(alias) => @join(alias)
     }
   }
 }
 
 fn report_row(path: PathName, spot: Spot, height: Height) -> Entry {
   Entry { change: :report(Report { path, spot, height }) }
+}
+
+fn alias_row(name: PathName, path: PathName) -> Entry {
+  Entry { change: :alias(Alias { name, path }) }
 }
 
 // The server never calls the rest. They call `each_row` and `restore` as the engine does, so that
@@ -62,12 +70,14 @@ fn Survey.snapshot(self) -> List<Entry> {
 spec fn Survey.covers(self, row: Entry) -> Bool {
   match row.change {
     :report(report) => @height_at(report.path, report.spot) >= report.height
+    :alias(alias) => @is_same_path(alias.name, alias.path)
   }
 }
 
 spec fn is_about(row: Entry, path: PathName, spot: Spot) -> Bool {
   match row.change {
     :report(report) => report.path == path and report.spot == spot
+    :alias(_) => false
   }
 }
 

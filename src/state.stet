@@ -1,13 +1,11 @@
-// The survey that all connections share, saved as a log of reports.
+// The survey that all connections share, saved as a log of reports and aliases.
 import error
 import server/state_machine
-import ./survey { Answer, Entry, Question, Survey }
+import ./survey { Answer, Entry, Question, Refusal, Survey }
 
+// Even a report or an alias that changes nothing is logged, since after a crash what's already in
+// memory may not be on the disk.
 pub data Recorded {}
-
-// The engine needs this type, but no report is refused. Even one that raises nothing is logged,
-// since after a crash the height that's already in memory may not be on the disk.
-pub data Refusal {}
 
 pub type Request = state_machine.Call<Entry, Question>
 pub type Reply = state_machine.Reply<Recorded, Refusal, Answer>
@@ -29,6 +27,7 @@ pub fn run(folder: Path, serve: concurrent fn() fails error.Error) {
 
       match entry.change {
         :report(report) => survey.record(report)
+        :alias(alias) => survey.add_alias(alias)
       }
 
       Recorded {}

@@ -3,6 +3,7 @@ part snapshot
 
 import bytes { Bytes }
 import server/state_machine
+import ./aliases { Aliases }
 import ./link { Hop, Link, Obstacle, Plan }
 import ./profile { Profile }
 import ./sight { Blockers }
@@ -11,7 +12,13 @@ import ./units { Height, PathName, Spot, Stretch }
 pub data Report { path: PathName, spot: Spot, height: Height }
 pub Report is Bytes
 
-pub type Change = report(Report)
+// Makes `name` another name for `path`.
+pub data Alias { name: PathName, path: PathName }
+
+pub type Change = report(Report) | alias(Alias)
+
+// Why an alias wasn't made: its path holds no report, or its name is an alias for another path.
+pub type Refusal = unsurveyed | taken
 
 // What the log and a snapshot are made of. Earlier builds saved bare reports.
 pub data Entry { change: Change }
@@ -37,7 +44,10 @@ pub type Answer =
   | mast(Height?)
   | unsurveyed
 
-pub type Survey { paths: Map<PathName, Profile> = Map() }
+pub type Survey { paths: Map<PathName, Profile> = Map(), aliases: Aliases = Aliases.new() }
+  // Heights are only kept under a path's first name, so an alias hides none.
+  claim every name, target in @aliases.targets { not @paths.has(name) and @paths.has(target) }
+
   // No obstacle ever looks lower than it did, whichever method changes the survey.
   claim every method {
     every path: PathName, spot: Spot { @height_at(path, spot) >= (old self).height_at(path, spot) }
@@ -50,14 +60,21 @@ pub type Survey { paths: Map<PathName, Profile> = Map() }
     }
   }
 
+// Everything below takes a path by any of its names.
+fn Survey.find(self, path: PathName) -> read Profile? { @paths.get(@aliases.resolve(path)) }
+
+pub spec fn Survey.is_same_path(self, a: PathName, b: PathName) -> Bool {
+  @aliases.resolve(a) == @aliases.resolve(b)
+}
+
 // The stored height at a spot, or 0 if nobody has reported one.
 pub spec fn Survey.height_at(self, path: PathName, spot: Spot) -> Height {
-  profile = @paths.get(path) else return 0
+  profile = @find(path) else return 0
   profile.height_at(spot)
 }
 
 pub spec fn Survey.is_reported(self, path: PathName, spot: Spot) -> Bool {
-  profile = @paths.get(path) else return false
+  profile = @find(path) else return false
   profile.is_reported(spot)
 }
 
@@ -70,9 +87,9 @@ pub fn Survey.new() -> Survey {
 
 // The reported spot has the higher of its two heights, and every other is as it was `earlier`.
 pub spec fn Survey.has_recorded(self, earlier: Survey, report: Report) -> Bool {
-  every path: PathName, spot: Spot {
+  identical(@aliases, earlier.aliases) and every path: PathName, spot: Spot {
     before = earlier.height_at(path, spot)
-    is_reported = path == report.path and spot == report.spot
+    is_reported = earlier.is_same_path(path, report.path) and spot == report.spot
     @is_reported(path, spot) == (is_reported or earlier.is_reported(path, spot))
       and @height_at(path, spot) == if is_reported { max(before, report.height) } else { before }
   }
@@ -84,8 +101,35 @@ pub fn Survey.record(edit self, report: Report) {
   // A panic here would end the server, and could again whenever the log was loaded.
   claim never panics except ["deep recursion"]
 
-  edit profile = @paths.get_or_insert(report.path, Profile.new())
+  edit profile = @paths.get_or_insert(@aliases.resolve(report.path), Profile.new())
   profile.raise(report.spot, report.height)
+}
+
+pub fn Survey.add_alias(edit self, alias: Alias) fails Refusal {
+  profile = @find(alias.path) else fail Refusal.unsurveyed
+  if not profile.has_report_in(units.everywhere) { fail Refusal.unsurveyed }
+  if @aliases.has(alias.name) and @aliases.resolve(alias.name) != @aliases.resolve(alias.path) {
+    fail Refusal.taken
+  }
+
+  @join(alias)
+}
+
+// Makes the two names stand for one path. If `name` has reports or aliases of its own, they go with
+// it, since an acknowledged report must never be hidden.
+fn Survey.join(edit self, alias: Alias) {
+  from = copy @aliases.resolve(alias.name)
+  to = copy @aliases.resolve(alias.path)
+  if from == to { return }
+
+  own = @paths.swap_remove(from)
+  edit joined = @paths.get_or_insert(to, Profile.new())
+  if take own is some(profile) {
+    joined.merge(profile)
+    @aliases.redirect(from, to)
+  }
+
+  @aliases.add(from, to)
 }
 
 // Nothing in the stretch is above `height`, and something reaches it unless it's 0.
@@ -98,7 +142,7 @@ spec fn Survey.is_tallest(self, path: PathName, stretch: Stretch, height: Height
 fn Survey.tallest(self, path: PathName, stretch: Stretch) -> Height {
   claim @is_tallest(path, stretch, result)
 
-  profile = @paths.get(path) else return 0
+  profile = @find(path) else return 0
   profile.tallest(stretch)
 }
 
@@ -107,24 +151,24 @@ fn Survey.clears(self, path: PathName, height: Height) -> Bool {
 }
 
 // What's known of a path, which is nothing if nobody has reported on it.
-spec fn Survey.profile(self, path: PathName) -> Profile { @paths.get(path) else Profile.new() }
+spec fn Survey.profile(self, path: PathName) -> Profile { @find(path) else Profile.new() }
 
 spec fn Survey.is_surveyed(self, path: PathName, hop: Hop) -> Bool {
   any spot: Spot { hop.has(spot) and @is_reported(path, spot) }
 }
 
 fn Survey.sight(self, path: PathName, link: Link) -> Answer {
-  profile = @paths.get(path) else return :unsurveyed
+  profile = @find(path) else return :unsurveyed
   :sight(sight.worst(profile, link) else return :unsurveyed)
 }
 
 fn Survey.blockers(self, path: PathName, link: Link) -> Answer {
-  profile = @paths.get(path) else return :unsurveyed
+  profile = @find(path) else return :unsurveyed
   :blockers(sight.blockers(profile, link) else return :unsurveyed)
 }
 
 fn Survey.mast(self, path: PathName, plan: Plan) -> Answer {
-  profile = @paths.get(path) else return :unsurveyed
+  profile = @find(path) else return :unsurveyed
   if not profile.has_report_in(plan.hop.stretch()) { return :unsurveyed }
   :mast(sight.lowest_mast(profile, plan))
 }
