@@ -677,6 +677,25 @@ test "a name that has reports and aliases of its own brings them to the path" {
   })
 }
 
+test "an alias that can't be saved is told to retry and isn't seen, even if it's repeated" {
+  with_server(() => {
+    report_mesa()
+    expect send("planner", "ALIAS hop-7 mesa") == "OK"
+    set_disk_fault(:full)
+    expect send("planner", "ALIAS butte mesa\nALIAS butte mesa\nCLEARS butte 20").lines()
+      == ["RETRY unavailable", "RETRY unavailable", "YES"]
+    expect_replies("planner", [
+      ("ALIAS hop-7 mesa", "RETRY unavailable"),  // A resend needs room too.
+      ("ALIAS butte msea", "RETRY unavailable"),
+      ("CLEARS hop-7 20", "NO"),
+    ])
+
+    set_disk_fault(:ok)
+    wait(10s)
+    expect send("planner", "ALIAS butte mesa\nCLEARS butte 20") == "OK\nNO"
+  })
+}
+
 // ## Crews and planners at once
 
 // There are only a few spots, so that crews collide.
@@ -691,15 +710,21 @@ type Step =
   | blockers(WholeHeight)
   | mast
 
-fn Step.line(self) -> Text {
+fn Step.line_for(self, path: Str) -> Text {
   match self {
-    :report(post, height) => "REPORT ridge {post} {height}"
-    :tallest(a, b) => "TALLEST ridge {min(a, b)} {max(a, b)}"
-    :clears(height) => "CLEARS ridge {height}"
-    :sight(height) => "SIGHT ridge 0 {height} 2 {height} 100"
-    :blockers(height) => "BLOCKERS ridge 0 {height} 2 {height} 100"
-    :mast => "MAST ridge 0 ? 2 ? 100"
+    :report(post, height) => "REPORT {path} {post} {height}"
+    :tallest(a, b) => "TALLEST {path} {min(a, b)} {max(a, b)}"
+    :clears(height) => "CLEARS {path} {height}"
+    :sight(height) => "SIGHT {path} 0 {height} 2 {height} 100"
+    :blockers(height) => "BLOCKERS {path} 0 {height} 2 {height} 100"
+    :mast => "MAST {path} 0 ? 2 ? 100"
   }
+}
+
+trait Sendable { line(self) -> Text }
+
+Step is Sendable {
+  fn line(self) -> Text { @line_for("ridge") }
 }
 
 type ModelObstacle { margin: Meters, post: Post, height: WholeHeight }
@@ -748,10 +773,10 @@ fn model_reply(edit reports: Set<(Post, WholeHeight)>, step: Step) -> Text {
   }
 }
 
-type Call = concurrency_check.Call<Step, Text>
+type Call<S> = concurrency_check.Call<S, Text>
 
 // A call that gets no reply, or is told to retry, may or may not have taken effect.
-fn run_client(name: Str, steps: [Step]) -> List<Call> {
+fn run_client<S: Sendable + Copy + Owned>(name: Str, steps: [S]) -> List<Call<S>> {
   timing = concurrency_check.Timing { gaps: [0s, 1ms, 150ms] }
   steps.map(step => concurrency_check.call_or_unknown(step, timing, sent => {
     // A simulation may cancel this task, and a scene can't go on once one of its steps is canceled.
@@ -765,13 +790,13 @@ fn run_client(name: Str, steps: [Step]) -> List<Call> {
   }))
 }
 
-fn run_clients(scripts: [List<Step>]) -> List<Call> {
+fn run_clients<S: Sendable + Copy + Owned>(scripts: [List<S>]) -> List<Call<S>> {
   concurrency_check.merge(tasks.map_index(scripts.size, i => run_client("client-{i}", scripts[i])))
 }
 
 // Reads every spot back, and expects that some sequential order explains the whole history.
-fn check_history(take calls: List<Call>) {
-  last_calls = run_client("auditor", [:tallest(0, 0), :tallest(1, 1), :tallest(2, 2)])
+fn check_history(take calls: List<Call<Step>>) {
+  last_calls = run_client<Step>("auditor", [:tallest(0, 0), :tallest(1, 1), :tallest(2, 2)])
   expect last_calls.all(call => call.result is not none)
 
   violation = concurrency_check.find_violation(
@@ -792,7 +817,7 @@ test "answers to clients that act at once fit some sequential order" (scripts: [
 
 test "whatever fails, the answers still fit some sequential order" {
   with_server(() => {
-    calls = simulate(() => run_clients([
+    calls = simulate(() => run_clients<Step>([
       [:report(1, 9), :report(0, 4), :tallest(0, 1)],
       [:report(1, 9), :report(1, 12), :report(1, 3)],
       [:tallest(1, 2), :clears(10), :tallest(0, 2)],
@@ -806,7 +831,7 @@ test "whatever fails, the answers still fit some sequential order" {
 
 test "whatever fails, the answers about links fit some sequential order too" {
   with_server(() => {
-    calls = simulate(() => run_clients([
+    calls = simulate(() => run_clients<Step>([
       [:report(0, 4), :sight(9), :report(1, 9), :sight(9)],
       [:sight(9), :report(2, 12), :mast],
       [:blockers(9), :sight(9), :blockers(9)],
@@ -815,6 +840,112 @@ test "whatever fails, the answers about links fit some sequential order too" {
     power_loss()
     start([])
     check_history(calls)
+  })
+}
+
+// ## Aliases while crews report
+
+type Name = ridge | hop | creek | span
+type NamedStep = by(Name, Step) | alias(Name, Name)
+
+NamedStep is Sendable {
+  fn line(self) -> Text {
+    match self {
+      :by(name, step) => step.line_for(name.name)
+      :alias(name, path) => "ALIAS {name.name} {path.name}"
+    }
+  }
+}
+
+// This keeps each report and alias just as it was sent, and never moves one.
+type NamedModel {
+  reports: Set<(Name, Post, WholeHeight)> = Set(),
+  aliases: Map<Name, Name> = Map(),
+}
+
+fn NamedModel.path_of(self, name: Name) -> Name { @path_of(@aliases.get(name) else return name) }
+
+fn NamedModel.reports_on(self, name: Name) -> Set<(Post, WholeHeight)> {
+  on_path = @reports.filter(report => @path_of(report.0) == @path_of(name))
+  Set.of(on_path.map(((_, post, height)) => (post, height)))
+}
+
+fn NamedModel.reply(edit self, request: NamedStep) -> Text {
+  match request {
+    :by(name, step) => {
+      if step is :report(post, height) { @reports.add((name, post, height)) }
+      var reports = @reports_on(name)
+      model_reply(edit reports, step)
+    }
+    :alias(name, path) => {
+      if @reports_on(path).is_empty() { return "UNSURVEYED" }
+      if @path_of(name) == @path_of(path) { return "OK" }
+      if @aliases.has(name) { return name_taken }
+      @aliases[name] = path
+      "OK"
+    }
+  }
+}
+
+// Asks about every spot by every name.
+fn audit_steps() -> List<NamedStep> {
+  Name.all.flat_map(name => List.filled_by(3, post => NamedStep.by(name, :tallest(post, post))))
+}
+
+fn check_named_history(take calls: List<Call<NamedStep>>) {
+  last_calls = run_client("auditor", audit_steps())
+  expect last_calls.all(call => call.result is not none)
+
+  violation = concurrency_check.find_violation(
+    NamedModel {},
+    concurrency_check.merge([calls, last_calls]),
+    (model, call) => call.result == model.reply(call.request),
+  )
+  expect violation is none
+}
+
+fn check_replies(connection: Str, edit model: NamedModel, steps: [NamedStep]) {
+  expect send(connection, steps.map(step => step.line()).join("\n"))
+    == steps.map(step => model.reply(step)).join("\n")
+}
+
+test "any aliases, reports and questions get the model's replies, across a restart" (
+  surveyed: [(Name, Post, WholeHeight); 3],
+  before: [NamedStep; 10],
+  after: [NamedStep; 10],
+) {
+  with_server(() => {
+    var model = NamedModel {}
+    reports = surveyed.map(((name, post, height)) => NamedStep.by(name, :report(post, height)))
+    check_replies("first", edit model, reports + before[..] + audit_steps())
+    restart_each_way()
+    check_replies("second", edit model, audit_steps() + after[..] + audit_steps())
+  })
+}
+
+test "aliases that are made at once fit some sequential order" (scripts: [[NamedStep; 4]; 3]) {
+  with_server(() => {
+    surveyed =
+      run_client<NamedStep>("earlier", [:by(:ridge, :report(0, 4)), :by(:creek, :report(1, 7))])
+    calls = run_clients(scripts.map(script => copy script[..]))
+    expect calls.all(call => call.result is not none)
+    check_named_history(concurrency_check.merge([surveyed, calls]))
+  })
+}
+
+// Two planners give one name to different paths, while a crew reports by it.
+const rival_planners: List<List<NamedStep>> = [
+  [:by(:ridge, :report(0, 4)), :alias(:hop, :ridge), :alias(:span, :hop)],
+  [:by(:creek, :report(1, 7)), :alias(:hop, :creek), :by(:hop, :clears(5))],
+  [:by(:hop, :report(2, 9)), :by(:hop, :report(0, 6)), :by(:span, :sight(9))],
+]
+
+test "whatever fails, an acknowledged alias is kept, and hides no acknowledged report" {
+  with_server(() => {
+    calls = simulate(() => run_clients(rival_planners))
+    power_loss()
+    start([])
+    check_named_history(calls)
   })
 }
 
@@ -870,6 +1001,24 @@ test "a report that's acknowledged during a compaction outlasts the old log" {
     start([])
     expect send("planner", "TALLEST ridge 340 340") == "HEIGHT 9"
     check_lake()
+  })
+}
+
+test "aliases from before and during a compaction outlast the old log" {
+  with_server(() => {
+    expect send("planner", "REPORT ridge 1 8\nALIAS hop ridge\nREPORT creek 2 9") == "OK\nOK\nOK"
+    approach_compaction()
+    wait_for_compaction()
+    expect send("planner-2", "ALIAS ridge creek") == "OK"
+    expect lake_file_count() == 2
+    expect becomes_true(5s, () => lake_file_count() == 1)
+
+    set_disk_fault(:ok)
+    power_loss()
+    start([])
+    for name in ["hop", "ridge", "creek"] {
+      expect send("auditor", "TALLEST {name} 1 1\nTALLEST {name} 2 2") == "HEIGHT 8\nHEIGHT 9"
+    }
   })
 }
 
