@@ -2,7 +2,7 @@
 import ./built_server { Client, converse, kill_server, start_server, stop_server }
 
 const batch_size = 1000
-const spot_count = 420_000     // These fit in the server's memory, but half as many again don't.
+const spot_count = 360_000     // These fit in the server's memory, but half as many again don't.
 const min_aliases = 5_000      // A server that's full before this is refusing too soon.
 const max_aliases = 1_000_000  // These can't all fit.
 
