@@ -15,6 +15,11 @@ pub fn Aliases.add(edit self, name: PathName, target: PathName) { @targets[name]
 
 // This looks through every alias.
 pub fn Aliases.redirect(edit self, from: PathName, to: PathName) {
+  claim every name: PathName {
+    @targets.get(name)
+      == if (old @targets).get(name) == from { to } else { (old @targets).get(name) }
+  }
+
   for _, edit target in @targets {
     if target == from { target = to }
   }

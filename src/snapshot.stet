@@ -1,4 +1,4 @@
-// How the survey is saved when its log is compacted, and the proof that no height is lost by it.
+// How the survey is saved when its log is compacted, and the proof that nothing is lost by it.
 part of survey
 
 // A snapshot has one report for each spot, and then the aliases, so it doesn't depend on how
@@ -33,78 +33,77 @@ fn alias_row(name: PathName, path: PathName) -> Entry {
 // The server never calls the rest. They call `each_row` and `restore` as the engine does, so that
 // claims can be made about those.
 
-spec fn Survey.rows(self) -> [Entry] {
+spec fn Survey.report_rows(self) -> [Entry] {
   @paths.entry_list().flat_map(
     entry => entry.value.spots(units.everywhere)
       .map(((spot, height)) => report_row(entry.key, spot, height))
   )
 }
 
-fn Survey.snapshot(self) -> List<Entry> {
-  // A snapshot holds every stored height.
-  claim every path: PathName, spot: Spot {
-    height = @height_at(path, spot)
-    height == 0 or result.has(report_row(path, spot, height))
-  }
-
-  // That includes each report of height 0, and no spot that has no report.
-  claim every path: PathName, spot: Spot {
-    if @is_reported(path, spot) { result.has(report_row(path, spot, @height_at(path, spot))) }
-  }
-
-  claim every row in result {
-    if row.change is :report(report) { @is_reported(report.path, report.spot) }
-  }
-
-  // It makes up no obstacle, and raises none.
-  claim every row in result {
-    if row.change is :report(report) { report.height <= @height_at(report.path, report.spot) }
-  }
-
-  var rows = List<Entry>()
-  @each_row(row => rows.push(row))
-  prove rows == @rows()
-  rows
+spec fn Survey.alias_rows(self) -> [Entry] {
+  @aliases.targets.entry_list().map(entry => alias_row(entry.key, entry.value))
 }
 
+// Whether the survey already has all that the row says.
 spec fn Survey.covers(self, row: Entry) -> Bool {
   match row.change {
-    :report(report) => @height_at(report.path, report.spot) >= report.height
+    :report(report) => @is_reported(report.path, report.spot)
+      and @height_at(report.path, report.spot) >= report.height
     :alias(alias) => @is_same_path(alias.name, alias.path)
   }
 }
 
-spec fn is_about(row: Entry, path: PathName, spot: Spot) -> Bool {
-  match row.change {
-    :report(report) => report.path == path and report.spot == spot
-    :alias(_) => false
+// Whether the row is true of the survey, and gives its path's first name.
+spec fn Survey.backs(self, row: Entry) -> Bool {
+  @covers(row) and match row.change {
+    :report(report) => @aliases.resolve(report.path) == report.path
+    :alias(alias) => @aliases.resolve(alias.name) == alias.path
   }
 }
 
-fn load(rows: [Entry]) -> Survey {
+fn Survey.snapshot(self) -> List<Entry> {
+  // A snapshot holds each reported spot with its stored height, even if that's 0.
+  claim every path: PathName, spot: Spot {
+    if @is_reported(path, spot) {
+      result.has(report_row(@aliases.resolve(path), spot, @height_at(path, spot)))
+    }
+  }
+
+  // It holds every alias.
+  claim every name, path in @aliases.targets { result.has(alias_row(name, path)) }
+
+  // It makes up no obstacle or alias, and raises no height.
+  claim every row in result { @backs(row) }
+
+  var rows = List<Entry>()
+  @each_row(row => rows.push(row))
+  prove rows.size >= @aliases.targets.size
+  prove rows[..rows.size - @aliases.targets.size] == @report_rows()
+  prove rows == @report_rows() + @alias_rows()
+  rows
+}
+
+// Whether the survey has no spot, height or alias beyond those of `whole`.
+spec fn Survey.is_part_of(self, whole: Survey) -> Bool {
+  (every name: PathName {
+    @aliases.resolve(name) == name or @aliases.resolve(name) == whole.aliases.resolve(name)
+  })
+    and every path: PathName, spot: Spot {
+      @height_at(path, spot) <= whole.height_at(path, spot)
+        and (whole.is_reported(path, spot) or not @is_reported(path, spot))
+    }
+}
+
+// `saved` is any survey that the rows could have come from.
+fn load(rows: [Entry], saved: Survey) -> Survey {
   claim every row in rows { result.covers(row) }
-
-  claim every path: PathName, spot: Spot {
-    height = result.height_at(path, spot)
-    height == 0 or rows.has(report_row(path, spot, height))
-  }
-
-  claim every path: PathName, spot: Spot {
-    result.is_reported(path, spot) == any row in rows { is_about(row, path, spot) }
-  }
+  claim if every row in rows { saved.backs(row) } { result.is_part_of(saved) }
 
   var survey = Survey.new()
   for done, row in rows {
-    invariant every path: PathName, spot: Spot {
-      survey.is_reported(path, spot)
-        == any restored in rows[..done] { is_about(restored, path, spot) }
-    }
-
     invariant every restored in rows[..done] { survey.covers(restored) }
-
-    invariant every path: PathName, spot: Spot {
-      height = survey.height_at(path, spot)
-      height == 0 or rows.has(report_row(path, spot, height))
+    invariant if every restored in rows[..done] { saved.backs(restored) } {
+      survey.is_part_of(saved)
     }
 
     survey.restore(row)
@@ -113,10 +112,11 @@ fn load(rows: [Entry]) -> Survey {
   survey
 }
 
-// Loading a snapshot gives back exactly the spots and heights that were stored.
+// Loading a snapshot gives back exactly the spots, heights and aliases that were stored.
 pub proof fn loads_back(survey: Survey, path: PathName, spot: Spot) {
-  claim load(survey.snapshot()).height_at(path, spot) == survey.height_at(path, spot)
-  claim load(survey.snapshot()).is_reported(path, spot) == survey.is_reported(path, spot)
+  claim load(survey.snapshot(), survey).height_at(path, spot) == survey.height_at(path, spot)
+  claim load(survey.snapshot(), survey).is_reported(path, spot) == survey.is_reported(path, spot)
+  claim load(survey.snapshot(), survey).aliases.resolve(path) == survey.aliases.resolve(path)
 }
 
 // A row, or an entry in the log, is read from its bytes as it was written.

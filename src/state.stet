@@ -25,6 +25,15 @@ pub fn run(folder: Path, serve: concurrent fn() fails error.Error) {
         succeeds and survey.has_recorded(old survey, report)
       }
 
+      // An alias joins its two paths, unless there's a reason to refuse it.
+      claim if entry.change is :alias(alias) {
+        match (old survey).refusal(alias) {
+          none => succeeds and survey.has_joined(old survey, alias)
+          some(:unsurveyed) => (fails :unsurveyed) and identical(survey, old survey)
+          some(:taken) => (fails :taken) and identical(survey, old survey)
+        }
+      }
+
       match entry.change {
         :report(report) => survey.record(report)
         :alias(alias) => survey.add_alias(alias)

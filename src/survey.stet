@@ -60,6 +60,11 @@ pub type Survey { paths: Map<PathName, Profile> = Map(), aliases: Aliases = Alia
     }
   }
 
+  // Two names that stand for one path always will.
+  claim every method {
+    every a: PathName, b: PathName { @is_same_path(a, b) or not (old self).is_same_path(a, b) }
+  }
+
 // Everything below takes a path by any of its names.
 fn Survey.find(self, path: PathName) -> read Profile? { @paths.get(@aliases.resolve(path)) }
 
@@ -81,6 +86,7 @@ pub spec fn Survey.is_reported(self, path: PathName, spot: Spot) -> Bool {
 pub fn Survey.new() -> Survey {
   claim every path: PathName, spot: Spot { result.height_at(path, spot) == 0 }
   claim every path: PathName, spot: Spot { not result.is_reported(path, spot) }
+  claim every a: PathName, b: PathName { result.is_same_path(a, b) == (a == b) }
 
   Survey {}
 }
@@ -105,7 +111,45 @@ pub fn Survey.record(edit self, report: Report) {
   profile.raise(report.spot, report.height)
 }
 
+// Every name that stood for either of the alias's paths now stands for its `path`, which has the
+// reports of both. Every other name and path is as it was `earlier`.
+pub spec fn Survey.has_joined(self, earlier: Survey, alias: Alias) -> Bool {
+  (every name: PathName {
+    @aliases.resolve(name) == earlier.aliases.resolve(
+      if earlier.is_same_path(name, alias.name) { alias.path } else { name }
+    )
+  })
+    and every name: PathName, spot: Spot {
+      if earlier.is_same_path(name, alias.name) or earlier.is_same_path(name, alias.path) {
+        @height_at(name, spot)
+            == max(earlier.height_at(alias.name, spot), earlier.height_at(alias.path, spot))
+          and @is_reported(name, spot)
+            == (earlier.is_reported(alias.name, spot) or earlier.is_reported(alias.path, spot))
+      } else {
+        @height_at(name, spot) == earlier.height_at(name, spot)
+          and @is_reported(name, spot) == earlier.is_reported(name, spot)
+      }
+    }
+}
+
+// Why the alias has to be refused, if it does.
+pub spec fn Survey.refusal(self, alias: Alias) -> Refusal? {
+  if not any spot: Spot { @is_reported(alias.path, spot) } { return :unsurveyed }
+  if @is_same_path(alias.name, alias.path) { return none }
+  if @aliases.resolve(alias.name) != alias.name { :taken } else { none }
+}
+
 pub fn Survey.add_alias(edit self, alias: Alias) fails Refusal {
+  claim match (old self).refusal(alias) {
+    none => succeeds and @has_joined(old self, alias)
+    some(:unsurveyed) => fails :unsurveyed
+    some(:taken) => fails :taken
+  }
+
+  // One that's refused or sent again changes nothing.
+  claim if fails or (old self).is_same_path(alias.name, alias.path) { identical(self, old self) }
+  claim never panics except ["deep recursion"]
+
   profile = @find(alias.path) else fail Refusal.unsurveyed
   if not profile.has_report_in(units.everywhere) { fail Refusal.unsurveyed }
   if @aliases.has(alias.name) and @aliases.resolve(alias.name) != @aliases.resolve(alias.path) {
@@ -118,6 +162,9 @@ pub fn Survey.add_alias(edit self, alias: Alias) fails Refusal {
 // Makes the two names stand for one path. If `name` has reports or aliases of its own, they go with
 // it, since an acknowledged report must never be hidden.
 fn Survey.join(edit self, alias: Alias) {
+  claim @has_joined(old self, alias)
+  claim if (old self).is_same_path(alias.name, alias.path) { identical(self, old self) }
+
   from = copy @aliases.resolve(alias.name)
   to = copy @aliases.resolve(alias.path)
   if from == to { return }
@@ -254,4 +301,42 @@ pub proof fn mast_is_the_lowest_that_clears(
 ) {
   claim (survey.answer(:sight(path, plan.link(mast))) is :sight(worst) and worst.margin > 0)
     == (survey.answer(:mast(path, plan)) is :mast(some(lowest)) and lowest <= mast)
+}
+
+// A question gets the same answer by any of a path's names.
+pub proof fn any_name_gets_the_same_answer(survey: Survey, a: PathName, b: PathName) {
+  require survey.is_same_path(a, b)
+  claim every stretch: Stretch {
+    survey.answer(:tallest(a, stretch)) == survey.answer(:tallest(b, stretch))
+  }
+
+  claim every height: Height {
+    survey.answer(:clears(a, height)) == survey.answer(:clears(b, height))
+  }
+
+  claim every link: Link {
+    survey.answer(:sight(a, link)) == survey.answer(:sight(b, link))
+  }
+
+  claim every link: Link {
+    survey.answer(:blockers(a, link)) == survey.answer(:blockers(b, link))
+  }
+
+  claim every plan: Plan {
+    survey.answer(:mast(a, plan)) == survey.answer(:mast(b, plan))
+  }
+}
+
+// No alias raises a link's margin or makes it unsurveyed, by whichever name it's asked about.
+pub proof fn no_alias_raises_a_margin(
+  earlier: Survey,
+  later: Survey,
+  alias: Alias,
+  path: PathName,
+  link: Link,
+) {
+  require later.has_joined(earlier, alias)
+  claim if earlier.answer(:sight(path, link)) is :sight(before) {
+    later.answer(:sight(path, link)) is :sight(after) and after.margin <= before.margin
+  }
 }
