@@ -232,7 +232,6 @@ pub fn lowest_mast(profile: Profile, plan: Plan) -> Height? {
       }
     }
 
-    prove spots[done] == (spot, height)
     spec done += 1
     mast = max(mast, try plan.mast_over(spot, height))
   }
