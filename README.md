@@ -14,7 +14,7 @@ Then, in bash:
 
 That prints `OK`, `OK`, `HEIGHT 18.5` and `NO`.
 
-There's no sign-in or encryption, and a report can't be taken back, so only let crews and planners reach the port. Stop the server with SIGTERM. After a crash, start and stop the same build once before you upgrade it.
+There's no sign-in or encryption, and a report or an alias can't be taken back, so only let crews and planners reach the port. Stop the server with SIGTERM. After a crash, start and stop the same build once before you upgrade it. Data from builds without `ALIAS` still opens, but they can't open it again afterward.
 
 Once there's data, set `DATA_THERE=1`. Otherwise a mistyped `--data` starts an empty survey, in which `CLEARS` finds every path clear. If the server shares its machine, give it a memory limit, as in `STET_MEMORY=2G`.
 
@@ -24,6 +24,7 @@ Each request is one line, and gets one line in reply. You can send many without 
 | Request | Reply |
 |-|-|
 | `REPORT path spot height` | `OK`, once that height or a greater one is saved for the spot |
+| `ALIAS name path` | `OK`, once `name` is saved as another name for `path`, or `UNSURVEYED` if `path` holds no report |
 | `TALLEST path from to` | `HEIGHT h`, the greatest height in that stretch, ends included, or `HEIGHT 0` if it has none |
 | `CLEARS path height` | `YES` if the tallest on the whole path is below that height, and otherwise `NO` |
 | `SIGHT path from west to east ghz` | `CLEAR spot height margin` if nothing blocks the link, and otherwise `BLOCKED spot height margin`. Both give its worst obstacle |
@@ -34,7 +35,21 @@ Each request is one line, and gets one line in reply. You can send many without 
 - Numbers are in meters. A spot is 0 to 1000000 from the west end, and a height is 0 to 10000. A frequency is in GHz, from 0.1 to 100.
 - A number is ASCII digits, and may have a sign, a decimal point and an exponent of up to three digits. Its value has to be a whole number of millimeters, or of megahertz, so there can only be zeros after the third decimal place. `+5`, `.5`, `5.`, `1e2` and `1.5000000` are accepted, and `1.5001`, `1e-4`, `18,5`, `1_000` and `5m` are refused. A reply has the plain form, such as `0.5` or `100`.
 - `ERR …` says what's wrong with a line, which changed nothing. After an unknown command or a line of over 1024 bytes, the server also closes the connection.
-- `RETRY …` means that the server is short of room or its disk is failing. After that, or a lost connection, a report may or may not have been saved. Send it again, which is always safe.
+- `RETRY …` means that the server is short of room or its disk is failing. After that, or a lost connection, a report or an alias may or may not have been saved. Send it again, which is always safe.
+
+## Giving a path a second name
+After `ALIAS hop-7 mesa`, every report or question that gives `hop-7` acts as if it had given `mesa`, on every connection. Both words follow the rules for a path's name. A path can have any number of names, and `path` can be any of them.
+
+The reply is the first of these that applies:
+- `ERR …` for a bad name or the wrong number of words.
+- `UNSURVEYED` if `path` holds no report, since it's probably misspelled. A report of height 0 counts.
+- `OK` if the two already stand for the same path, so it's safe to send again.
+- `ERR …` if `name` is already an alias for a different path.
+- `OK`, once the alias is saved.
+
+After `ERR …` or `UNSURVEYED`, nothing has changed and the connection stays open.
+
+**An alias is for good, so check both names first.** If `name` already holds reports, the two paths become one. It has the reports and the names of both, and the greater height where both have a spot.
 
 ## Checking a link
 A link has one antenna at spot `from` and height `west`, and the other at a greater spot `to` and height `east`. **All heights are taken from one level, since the server knows no terrain.** That goes for antennas and obstacles alike, so a tree on a hill has to be reported with the hill's height added to its own.
@@ -76,25 +91,32 @@ If the stretch holds no report, all three questions get `UNSURVEYED`. A crew tha
 - `SIGHT` finds a link clear at the height that `MAST` gives, and at no lower one. If `MAST` finds none, no height clears it.
 - All three find a stretch unsurveyed exactly when it holds no report.
 
+**Aliases,** in memory:
+- A question gets the same answer by any of a path's names, and a report by any of them changes the same spot.
+- The step that the log runs for an alias refuses it exactly when the rules above do, and then changes nothing. Otherwise every name of either path stands for one path with the reports of both, and no other name or path changes.
+- No alias lowers a height, hides a report or raises a link's margin, by any name. Two names that stand for one path always will.
+
 A question can't change the survey, since it's only given it to read. That the engine puts each question to this code is only tested.
 
 **Snapshots:**
-- A snapshot's rows have every reported spot with its stored height, even if that's 0. They have no other spot, and no higher height. Loading those rows gives back exactly the same spots and heights.
-- A row or a logged report is read from its bytes as it was written.
+- A snapshot's rows have every reported spot with its stored height, even if that's 0. They also have every alias, and no other spot, alias or higher height. Loading those rows gives back exactly the same spots, heights and names.
+- A row, or a logged report or alias, is read from its bytes as it was written.
 
 These stop at the rows. Writing them to disk, handing them back at a start and replacing the old log are the work of Stet's `state_machine`, and are only tested here.
 
 **Lines and replies:**
-- A line is only read as a request if it has that command, path and numbers, and a line that spells a valid request is never refused by the parser. The limits that make a request valid are only tested, and what a number's spelling means is left to Stet's `Decimal.read`.
-- The reply is `OK` exactly when the engine says that it saved that very report, and `YES`, `NO`, `NONE` or `UNSURVEYED` exactly when it gives that answer. It's `CLEAR` exactly when the worst obstacle's margin is above zero, and `BLOCKED` when it isn't. When the engine fails, the reply is `RETRY`.
-- Parsing a line, recording a report and answering a question can't panic, as long as memory and the stack don't run out.
+- A line is only read as a request if it has that command, and those names and numbers, and a line that spells a valid request is never refused by the parser. The limits that make a request valid are only tested, and what a number's spelling means is left to Stet's `Decimal.read`.
+- The reply is `OK` exactly when the engine says that it saved that very report or alias, and `YES`, `NO`, `NONE` or `UNSURVEYED` exactly when it gives that answer. A valid request gets `ERR` exactly when the engine says that its name is an alias for another path. It's `CLEAR` exactly when the worst obstacle's margin is above zero, and `BLOCKED` when it isn't. When the engine fails, the reply is `RETRY`.
+- Parsing a line, recording a report or an alias and answering a question can't panic, as long as memory and the stack don't run out.
 
 These stop at one line and one reply. Splitting the input into lines, passing them to the engine and sending the replies in order are only tested.
 
 ## What's only tested
 In simulation:
-- That answers to crews and planners who act at once fit some sequential order, so that each reflects the reports acknowledged before it.
+- That answers to crews and planners who act at once fit some sequential order, so that each reflects the reports and aliases acknowledged before it.
 - That acknowledged reports outlast restarts, crashes, power failures and bad disks, even in the middle of a backlog or of compacting the log.
+- That an acknowledged alias outlasts a restart, a crash, a power failure, a bad disk or a compaction, and that one that can't be saved gets `RETRY`.
+- That a snapshot from before there were aliases still opens.
 - That a question about a link writes nothing, and doesn't wait for the lines behind it.
 - That each line of a batch gets its own reply, even if only some of them fail.
 - The three timeouts, the limit on a line's length, and turning away HTTP and TLS.
@@ -107,9 +129,10 @@ On the built server, by the scripts in test/:
 - 200 crews report at once, and their heights outlast a kill and a shutdown.
 - With 100,000 reported spots in its stretch, each question about a link is answered within a quarter of a second.
 - With its memory full, it says `RETRY` to reports, still answers questions, and restarts with every acknowledged height.
+- Two large paths are merged with no memory for a second copy. Aliases then fill the memory, get `RETRY`, and outlast a kill and a shutdown.
 - With no room for another connection, it tells a new client to retry and keeps serving the others.
 
-All heights are held in memory. In a trial by hand, 5 million spots took 300 MB and 22 seconds to report. At that size, replies pause for about a second whenever the log is compacted. A question about a link took about 20 ms with 100,000 spots in its stretch, and up to a second with 3 million. Other clients wait for that long.
+All heights are held in memory. In a trial by hand, 5 million spots took 300 MB and 22 seconds to report. At that size, replies pause for about a second whenever the log is compacted. A question about a link took about 20 ms with 100,000 spots in its stretch, and up to a second with 3 million. Other clients wait for that long. They also wait for an `ALIAS` that merges two paths, which took 0.3 seconds with 2 million spots in each. It looks through every alias too, which took up to 15 ms with a million of them.
 
 ## The code
-In src/, **main.stet** starts the server, **talk.stet** handles each connection, and **protocol.stet** reads and writes lines. **state.stet** keeps the log, **survey.stet** has the rules for reports and questions, **sight.stet** finds what stands in a link's way, **link.stet** has its geometry, **snapshot.stet** turns the survey into rows and back, **profile.stet** has the tree for one path, and **units.stet** has the names and measures.
+In src/, **main.stet** starts the server, **talk.stet** handles each connection, and **protocol.stet** reads and writes lines. **state.stet** keeps the log, **survey.stet** has the rules for reports, aliases and questions, **aliases.stet** says which path a name stands for, **sight.stet** finds what stands in a link's way, **link.stet** has its geometry, **snapshot.stet** turns the survey into rows and back, **profile.stet** has the tree for one path, and **units.stet** has the names and measures.
