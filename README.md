@@ -79,37 +79,42 @@ The obstacles are the reported spots from `from` to `to`, ends included. Bare gr
 If the stretch holds no report, all three questions get `UNSURVEYED`. A crew that found nothing can report a height of 0, which counts.
 
 ## What's proved
-**Heights and answers,** in memory:
-- The step that the log runs for a report leaves its spot with the higher of the stored and the reported height, and changes no other spot or path. So a lower or repeated report changes no height. No method of the survey lowers one, or forgets a report, even one of height 0.
-- The tallest over a stretch is the greatest stored height inside it, or zero if there's none.
-- A path is called clear exactly when its tallest is below the height that was asked about.
+The rules for heights, links and aliases are proved of the data in memory. That each request reaches this code, and that its changes reach the disk, is only tested.
 
-**Links,** in memory:
+**Heights:**
+- A report leaves its spot with the higher of the stored and the reported height, and changes no other spot or path. So a lower or repeated report changes no height.
+- No request lowers a height or forgets a report, even one of height 0. A question changes nothing.
+- `TALLEST` finds the greatest stored height in its stretch, or zero if there's none.
+- `CLEARS` finds a path clear exactly when its tallest is below the height that was asked about. To both questions, an unknown or misspelled name is an empty path.
+
+**Links:**
 - The line, the bulge, the room and the margin are exactly as given above.
 - `SIGHT` finds the worst obstacle, with its true height and margin. So a link is never clear while a stored report blocks it, and no report raises its margin.
 - `BLOCKERS` counts each reported spot that blocks the link once, and lists the worst 20 in order, or all if there are fewer.
-- `SIGHT` finds a link clear at the height that `MAST` gives, and at no lower one. If `MAST` finds none, no height clears it.
+- `SIGHT` finds a link clear at the height that `MAST` gives, and at no lower one. If `MAST` finds none, no height up to 10000 clears it.
 - All three find a stretch unsurveyed exactly when it holds no report.
 
-**Aliases,** in memory:
+**Aliases:**
 - A question gets the same answer by any of a path's names, and a report by any of them changes the same spot.
-- The step that the log runs for an alias refuses it exactly when the rules above do, and then changes nothing. Otherwise every name of either path stands for one path with the reports of both, and no other name or path changes.
+- A well-formed `ALIAS` is refused exactly when `path` holds no report, or `name` is already an alias for another path. It then changes nothing.
+- Otherwise every name of either path stands for one path with the reports of both, and no other name or path changes.
 - No alias lowers a height, hides a report or raises a link's margin, by any name. Two names that stand for one path always will.
 
-A question can't change the survey, since it's only given it to read. That the engine puts each question to this code is only tested.
+**Saved data.** The server logs each report and alias, and from time to time replaces that log with a snapshot.
+- A snapshot has every reported spot with its stored height, even if that's 0, and every alias. Loading it gives back exactly the same spots, heights and names.
+- A report or an alias that this build saved is read from its bytes as it was written. Reading what builds without `ALIAS` saved isn't proved.
 
-**Snapshots:**
-- A snapshot's rows have every reported spot with its stored height, even if that's 0. They also have every alias, and no other spot, alias or higher height. Loading those rows gives back exactly the same spots, heights and names.
-- A row, or a logged report or alias, is read from its bytes as it was written.
-
-These stop at the rows. Writing them to disk, handing them back at a start and replacing the old log are the work of Stet's `state_machine`, and are only tested here.
+Writing the files, reading them at a start and replacing the old log are the work of Stet's `state_machine`, and are only tested here.
 
 **Lines and replies:**
-- A line is only read as a request if it has that command, and those names and numbers, and a line that spells a valid request is never refused by the parser. The limits that make a request valid are only tested, and what a number's spelling means is left to Stet's `Decimal.read`.
-- The reply is `OK` exactly when the engine says that it saved that very report or alias, and `YES`, `NO`, `NONE` or `UNSURVEYED` exactly when it gives that answer. A valid request gets `ERR` exactly when the engine says that its name is an alias for another path. It's `CLEAR` exactly when the worst obstacle's margin is above zero, and `BLOCKED` when it isn't. When the engine fails, the reply is `RETRY`.
-- Parsing a line, recording a report or an alias and answering a question can't panic, as long as memory and the stack don't run out.
+- A line is only read as a request if it has that command, and those names and numbers. A line that spells a valid request is always read as one. The limits on names and numbers are only tested, and what a number's spelling means is left to Stet's `Decimal.read`.
+- The reply is `OK` exactly when `state_machine` says that a report or an alias was accepted and saved. If it says that a request failed, the reply is `RETRY`.
+- The reply is `YES`, `NO`, `NONE` or `UNSURVEYED` exactly when that's the answer that was found. A well-formed request only gets `ERR` for a name that's already an alias for another path.
+- `SIGHT` says `CLEAR` exactly when the worst obstacle's margin is above zero, and `BLOCKED` when it isn't.
 
-These stop at one line and one reply. Splitting the input into lines, passing them to the engine and sending the replies in order are only tested.
+That a reply shows the numbers that were found is only tested. So is splitting the input into lines, and giving each line its own reply, in order.
+
+**Panics.** Parsing a line, applying a report or an alias and finding an answer can't panic, as long as memory and the stack don't run out. That isn't proved of the rest, such as writing a reply or saving a snapshot.
 
 ## What's only tested
 In simulation:
