@@ -53,6 +53,12 @@ pub fn Client.check(edit self, exchanges: [(Text, Text)]) {
   }
 }
 
+// Sends the request for each number from 1 to `count`, a thousand at a time. All have to get OK.
+pub fn Client.check_accepted(edit self, count: Int, request: fn(Int) -> Text) {
+  requests = List.filled_by(count, i => request(i + 1))
+  for batch in requests.chunks(1000) { @check(batch.map(line => (line, "OK"))) }
+}
+
 // Checks the exchanges on a new connection.
 pub fn converse(exchanges: [(Text, Text)]) {
   var client = Client()
