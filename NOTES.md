@@ -1,7 +1,7 @@
 # Notes
 
 ## Open questions
-- **Should `ALIAS` accept a name that already holds reports of its own?** The ticket's replies say `OK`, and rules 1, 4 and 5 don't let those reports be hidden. So the two paths become one, with the reports and the names of both, and the greater height where both have a spot. That can't be undone, so a mistaken `ALIAS lake mesa` mixes two real paths for good. Refusing it would keep the rules too, but then a path that was reported under both its names could never be joined.
+None.
 
 ## Rules that must always hold
 1. A stored height only ever rises. A lower or repeated report leaves it as it was, and no report touches another spot or another path.
@@ -18,6 +18,8 @@
 12. An acknowledged alias is for good, and outlasts a restart, a crash or a power failure. So every `ALIAS` is logged before its `OK`, even one that's sent again.
 13. No alias lowers a height or hides a report, by whichever name it was made or is asked about.
 14. An `ALIAS` that gets `ERR` or `UNSURVEYED` changes no name and no height.
+15. A merge hides no report and loses no name, also after a restart or a crash.
+16. How many names a path has never makes a merge hold up or shut out the crews. A merge needs no more memory for them, and one of small paths costs about what a plain alias does, whichever way round it's given.
 
 ## Other rules that a user would notice
 - `TALLEST` and `CLEARS` take an unknown path as empty, so to them a misspelled name looks like a clear path.

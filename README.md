@@ -129,15 +129,18 @@ In simulation:
 In plain tests:
 - Which spellings of a number are accepted, how the numbers in a `HEIGHT`, `CLEAR`, `BLOCKED`, `BLOCKERS` or `MAST` reply are written, and which `ERR` a bad line gets.
 - That a path's tree stays shallow, so that the stack doesn't run out.
+- That a whole merge takes no more memory and little more work because its paths or others have many names, and that a name that came by merges is about as fast to use as a plain alias.
 
 On the built server, by the scripts in test/:
 - 200 crews report at once, and their heights outlast a kill and a shutdown.
 - With 100,000 reported spots in its stretch, each question about a link is answered within a quarter of a second.
 - With its memory full, it says `RETRY` to reports, still answers questions, and restarts with every acknowledged height.
 - Two large paths are merged with no memory for a second copy. Aliases then fill the memory, get `RETRY`, and outlast a kill and a shutdown.
+- At a limit of 48 MB, a path with 260,000 aliases is merged into one with a long name, and reports still get `OK`, also after a kill and a shutdown.
+- 100,000 merges of small paths take under 3 seconds. With a million aliases, 1000 merges take under 2, and a start after a kill under 3.
 - With no room for another connection, it tells a new client to retry and keeps serving the others.
 
-All heights are held in memory. In a trial by hand, 5 million spots took 300 MB and 22 seconds to report. At that size, replies pause for about a second whenever the log is compacted. A question about a link took about 20 ms with 100,000 spots in its stretch, and up to a second with 3 million. Other clients wait for that long. They also wait for an `ALIAS` that merges two paths, which took 0.3 seconds with 2 million spots in each. It looks through every alias too, which took up to 15 ms with a million of them.
+All heights are held in memory. In a trial by hand, 5 million spots took 300 MB and 22 seconds to report. At that size, replies pause for about a second whenever the log is compacted. A question about a link took about 20 ms with 100,000 spots in its stretch, and up to a second with 3 million. Other clients wait for that long. They also wait for an `ALIAS` that merges two paths, which took 0.3 seconds with 2 million spots in each. The paths' names add nothing to that: 100,000 merges of small paths took half a second, as plain aliases do.
 
 ## The code
 In src/, **main.stet** starts the server, **talk.stet** handles each connection, and **protocol.stet** reads and writes lines. **state.stet** keeps the log, **survey.stet** has the rules for reports, aliases and questions, **aliases.stet** says which path a name stands for, **sight.stet** finds what stands in a link's way, **link.stet** has its geometry, **snapshot.stet** turns the survey into rows and back, **profile.stet** has the tree for one path, and **units.stet** has the names and measures.

@@ -42,6 +42,8 @@ pub spec fn Profile.is_reported(self, spot: Spot) -> Bool {
   @root.is_reported(spot)
 }
 
+pub spec fn Profile.is_empty(self) -> Bool { @root is :empty }
+
 pub fn Profile.new() -> Profile {
   claim every spot: Spot { result.height_at(spot) == 0 and not result.is_reported(spot) }
 

@@ -11,7 +11,9 @@ pub Survey is state_machine.InRows {
       for (spot, height) in profile.walk(units.everywhere) { save(report_row(path, spot, height)) }
     }
 
-    for name, path in @aliases.targets { save(alias_row(name, path)) }
+    for id in 0..@paths.size {
+      if @alias_row_at(id) is some(row) { save(row) }
+    }
   }
 
   fn restore(edit self, row: Entry) {
@@ -30,6 +32,12 @@ fn alias_row(name: PathName, path: PathName) -> Entry {
   Entry { change: :alias(Alias { name, path }) }
 }
 
+// The row for the name at this position, if it's an alias.
+fn Survey.alias_row_at(self, id: Int) -> Entry? {
+  first = @aliases.resolve(NameId(id))
+  if first == id { none } else { alias_row(@paths.key_at(id), @paths.key_at(first)) }
+}
+
 // The server never calls the rest. They call `each_row` and `restore` as the engine does, so that
 // claims can be made about those.
 
@@ -41,7 +49,7 @@ spec fn Survey.report_rows(self) -> [Entry] {
 }
 
 spec fn Survey.alias_rows(self) -> [Entry] {
-  @aliases.targets.entry_list().map(entry => alias_row(entry.key, entry.value))
+  range_list(0, @paths.size).filter_map(id => @alias_row_at(id))
 }
 
 // Whether the survey already has all that the row says.
@@ -56,8 +64,8 @@ spec fn Survey.covers(self, row: Entry) -> Bool {
 // Whether the row is true of the survey, and gives its path's first name.
 spec fn Survey.backs(self, row: Entry) -> Bool {
   @covers(row) and match row.change {
-    :report(report) => @aliases.resolve(report.path) == report.path
-    :alias(alias) => @aliases.resolve(alias.name) == alias.path
+    :report(report) => @first_name(report.path) == report.path
+    :alias(alias) => @first_name(alias.name) == alias.path
   }
 }
 
@@ -65,20 +73,22 @@ fn Survey.snapshot(self) -> List<Entry> {
   // A snapshot holds each reported spot with its stored height, even if that's 0.
   claim every path: PathName, spot: Spot {
     if @is_reported(path, spot) {
-      result.has(report_row(@aliases.resolve(path), spot, @height_at(path, spot)))
+      result.has(report_row(@first_name(path), spot, @height_at(path, spot)))
     }
   }
 
   // It holds every alias.
-  claim every name, path in @aliases.targets { result.has(alias_row(name, path)) }
+  claim every name: PathName {
+    @first_name(name) == name or result.has(alias_row(name, @first_name(name)))
+  }
 
   // It makes up no obstacle or alias, and raises no height.
   claim every row in result { @backs(row) }
 
   var rows = List<Entry>()
   @each_row(row => rows.push(row))
-  prove rows.size >= @aliases.targets.size
-  prove rows[..rows.size - @aliases.targets.size] == @report_rows()
+  prove rows.size >= @alias_rows().size
+  prove rows[..rows.size - @alias_rows().size] == @report_rows()
   prove rows == @report_rows() + @alias_rows()
   rows
 }
@@ -86,7 +96,7 @@ fn Survey.snapshot(self) -> List<Entry> {
 // Whether the survey has no spot, height or alias beyond those of `whole`.
 spec fn Survey.is_part_of(self, whole: Survey) -> Bool {
   (every name: PathName {
-    @aliases.resolve(name) == name or @aliases.resolve(name) == whole.aliases.resolve(name)
+    @first_name(name) == name or @first_name(name) == whole.first_name(name)
   })
     and every path: PathName, spot: Spot {
       @height_at(path, spot) <= whole.height_at(path, spot)
@@ -116,7 +126,7 @@ fn load(rows: [Entry], saved: Survey) -> Survey {
 pub proof fn loads_back(survey: Survey, path: PathName, spot: Spot) {
   claim load(survey.snapshot(), survey).height_at(path, spot) == survey.height_at(path, spot)
   claim load(survey.snapshot(), survey).is_reported(path, spot) == survey.is_reported(path, spot)
-  claim load(survey.snapshot(), survey).aliases.resolve(path) == survey.aliases.resolve(path)
+  claim load(survey.snapshot(), survey).first_name(path) == survey.first_name(path)
 }
 
 // A row, or an entry in the log, is read from its bytes as it was written.

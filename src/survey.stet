@@ -3,7 +3,7 @@ part snapshot
 
 import bytes { Bytes }
 import server/state_machine
-import ./aliases { Aliases }
+import ./aliases { Aliases, NameId }
 import ./link { Hop, Link, Obstacle, Plan }
 import ./profile { Profile }
 import ./sight { Blockers }
@@ -44,9 +44,15 @@ pub type Answer =
   | mast(Height?)
   | unsurveyed
 
+// Every name has an entry in `paths`, and `aliases` knows it by that entry's position. So a merge
+// adds nothing to either, and no entry may ever be removed.
 pub type Survey { paths: Map<PathName, Profile> = Map(), aliases: Aliases = Aliases.new() }
+  claim @aliases.size() == @paths.size
+
   // Heights are only kept under a path's first name, so an alias hides none.
-  claim every name, target in @aliases.targets { not @paths.has(name) and @paths.has(target) }
+  claim every id in 0..@paths.size {
+    @aliases.resolve(NameId(id)) == id or @paths.value_at(id).is_empty()
+  }
 
   // No obstacle ever looks lower than it did, whichever method changes the survey.
   claim every method {
@@ -65,11 +71,29 @@ pub type Survey { paths: Map<PathName, Profile> = Map(), aliases: Aliases = Alia
     every a: PathName, b: PathName { @is_same_path(a, b) or not (old self).is_same_path(a, b) }
   }
 
+// The first name of the path that `name` stands for.
+pub spec fn Survey.first_name(self, name: PathName) -> read PathName {
+  id = @paths.position(name) else return name
+  @paths.key_at(@aliases.resolve(NameId(id)))
+}
+
+// The position of a path's first name and its heights, unless the name is unknown.
+fn Survey.locate(self, path: PathName) -> NameId? {
+  @aliases.resolve(NameId(try @paths.position(path)))
+}
+
+// Like `locate`, but an unknown name becomes a path with no reports.
+fn Survey.locate_or_add(edit self, path: PathName) -> NameId {
+  id = NameId(@paths.position_or_insert(path, Profile.new()))
+  if id == @aliases.size() { @aliases.add() }
+  @aliases.resolve(id)
+}
+
 // Everything below takes a path by any of its names.
-fn Survey.find(self, path: PathName) -> read Profile? { @paths.get(@aliases.resolve(path)) }
+fn Survey.find(self, path: PathName) -> read Profile? { @paths.value_at(try @locate(path)) }
 
 pub spec fn Survey.is_same_path(self, a: PathName, b: PathName) -> Bool {
-  @aliases.resolve(a) == @aliases.resolve(b)
+  @first_name(a) == @first_name(b)
 }
 
 // The stored height at a spot, or 0 if nobody has reported one.
@@ -93,12 +117,13 @@ pub fn Survey.new() -> Survey {
 
 // The reported spot has the higher of its two heights, and every other is as it was `earlier`.
 pub spec fn Survey.has_recorded(self, earlier: Survey, report: Report) -> Bool {
-  identical(@aliases, earlier.aliases) and every path: PathName, spot: Spot {
-    before = earlier.height_at(path, spot)
-    is_reported = earlier.is_same_path(path, report.path) and spot == report.spot
-    @is_reported(path, spot) == (is_reported or earlier.is_reported(path, spot))
-      and @height_at(path, spot) == if is_reported { max(before, report.height) } else { before }
-  }
+  (every name: PathName { @first_name(name) == earlier.first_name(name) })
+    and every path: PathName, spot: Spot {
+      before = earlier.height_at(path, spot)
+      is_reported = earlier.is_same_path(path, report.path) and spot == report.spot
+      @is_reported(path, spot) == (is_reported or earlier.is_reported(path, spot))
+        and @height_at(path, spot) == if is_reported { max(before, report.height) } else { before }
+    }
 }
 
 pub fn Survey.record(edit self, report: Report) {
@@ -107,17 +132,16 @@ pub fn Survey.record(edit self, report: Report) {
   // A panic here would end the server, and could again whenever the log was loaded.
   claim never panics except ["deep recursion"]
 
-  edit profile = @paths.get_or_insert(@aliases.resolve(report.path), Profile.new())
-  profile.raise(report.spot, report.height)
+  id = @locate_or_add(report.path)
+  @paths.value_at(id).raise(report.spot, report.height)
 }
 
 // Every name that stood for either of the alias's paths now stands for its `path`, which has the
 // reports of both. Every other name and path is as it was `earlier`.
 pub spec fn Survey.has_joined(self, earlier: Survey, alias: Alias) -> Bool {
   (every name: PathName {
-    @aliases.resolve(name) == earlier.aliases.resolve(
-      if earlier.is_same_path(name, alias.name) { alias.path } else { name }
-    )
+    @first_name(name)
+      == earlier.first_name(if earlier.is_same_path(name, alias.name) { alias.path } else { name })
   })
     and every name: PathName, spot: Spot {
       if earlier.is_same_path(name, alias.name) or earlier.is_same_path(name, alias.path) {
@@ -136,7 +160,7 @@ pub spec fn Survey.has_joined(self, earlier: Survey, alias: Alias) -> Bool {
 pub spec fn Survey.refusal(self, alias: Alias) -> Refusal? {
   if not any spot: Spot { @is_reported(alias.path, spot) } { return :unsurveyed }
   if @is_same_path(alias.name, alias.path) { return none }
-  if @aliases.resolve(alias.name) != alias.name { :taken } else { none }
+  if @first_name(alias.name) != alias.name { :taken } else { none }
 }
 
 pub fn Survey.add_alias(edit self, alias: Alias) fails Refusal {
@@ -150,9 +174,9 @@ pub fn Survey.add_alias(edit self, alias: Alias) fails Refusal {
   claim if fails or (old self).is_same_path(alias.name, alias.path) { identical(self, old self) }
   claim never panics except ["deep recursion"]
 
-  profile = @find(alias.path) else fail Refusal.unsurveyed
-  if not profile.has_report_in(units.everywhere) { fail Refusal.unsurveyed }
-  if @aliases.has(alias.name) and @aliases.resolve(alias.name) != @aliases.resolve(alias.path) {
+  to = @locate(alias.path) else fail Refusal.unsurveyed
+  if not @paths.value_at(to).has_report_in(units.everywhere) { fail Refusal.unsurveyed }
+  if @locate(alias.name) is some(from) and from != to and @paths.key_at(from) != alias.name {
     fail Refusal.taken
   }
 
@@ -163,20 +187,17 @@ pub fn Survey.add_alias(edit self, alias: Alias) fails Refusal {
 // it, since an acknowledged report must never be hidden.
 fn Survey.join(edit self, alias: Alias) {
   claim @has_joined(old self, alias)
-  claim if (old self).is_same_path(alias.name, alias.path) { identical(self, old self) }
-
-  from = copy @aliases.resolve(alias.name)
-  to = copy @aliases.resolve(alias.path)
-  if from == to { return }
-
-  own = @paths.swap_remove(from)
-  edit joined = @paths.get_or_insert(to, Profile.new())
-  if take own is some(profile) {
-    joined.merge(profile)
-    @aliases.redirect(from, to)
+  claim if (old @paths).has(alias.path) and (old self).is_same_path(alias.name, alias.path) {
+    identical(self, old self)
   }
 
-  @aliases.add(from, to)
+  from = @locate_or_add(alias.name)
+  to = @locate_or_add(alias.path)
+  if from == to { return }
+
+  own = replace(edit @paths.value_at(from), Profile.new())
+  @paths.value_at(to).merge(own)
+  @aliases.join(from, to)
 }
 
 // Nothing in the stretch is above `height`, and something reaches it unless it's 0.
