@@ -99,6 +99,8 @@ The rules for heights, links and aliases are proved of the data in memory. That 
 - A well-formed `ALIAS` is refused exactly when `path` holds no report, or `name` is already an alias for another path. It then changes nothing.
 - Otherwise every name of either path stands for one path with the reports of both, and no other name or path changes.
 - No alias lowers a height, hides a report or raises a link's margin, by any name. Two names that stand for one path always will.
+- Finding a path by any name has a fixed limit on its steps, however many names there are, if a lookup in a hash table does.
+- So has joining two paths' names, which allocates no memory, and a merge adds no entry to the table of names. What the whole merge costs, with its heights, is only tested.
 
 **Saved data.** The server logs each report and alias, and from time to time replaces that log with a snapshot.
 - A snapshot has every reported spot with its stored height, even if that's 0, and every alias. Loading it gives back exactly the same spots, heights and names.

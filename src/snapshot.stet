@@ -34,6 +34,8 @@ fn alias_row(name: PathName, path: PathName) -> Entry {
 
 // The row for the name at this position, if it's an alias.
 fn Survey.alias_row_at(self, id: Int) -> Entry? {
+  proved require 0 <= id < @paths.size
+
   first = @aliases.resolve(NameId(id))
   if first == id { none } else { alias_row(@paths.key_at(id), @paths.key_at(first)) }
 }
@@ -42,6 +44,13 @@ fn Survey.alias_row_at(self, id: Int) -> Entry? {
 // claims can be made about those.
 
 spec fn Survey.report_rows(self) -> [Entry] {
+  claim every row in result { @backs(row) }
+  claim every path: PathName, spot: Spot {
+    if @is_reported(path, spot) {
+      result.has(report_row(@first_name(path), spot, @height_at(path, spot)))
+    }
+  }
+
   @paths.entry_list().flat_map(
     entry => entry.value.spots(units.everywhere)
       .map(((spot, height)) => report_row(entry.key, spot, height))
@@ -49,7 +58,32 @@ spec fn Survey.report_rows(self) -> [Entry] {
 }
 
 spec fn Survey.alias_rows(self) -> [Entry] {
-  range_list(0, @paths.size).filter_map(id => @alias_row_at(id))
+  claim every row in result { @backs(row) }
+  claim every name: PathName {
+    @first_name(name) == name or result.has(alias_row(name, @first_name(name)))
+  }
+
+  rows = range_list(0, @paths.size).filter_map(id => @alias_row_at(id))
+  prove every id in 0..@paths.size {
+    if @alias_row_at(range_list(0, @paths.size)[id]) is some(row) { rows.has(row) }
+  }
+
+  prove every name: PathName {
+    @first_name(name) == name or rows.has(alias_row(name, @first_name(name)))
+  } by {
+    if @paths.position(name) is some(id) {
+      prove range_list(0, @paths.size)[id] == id
+      prove if @first_name(name) != name {
+        @alias_row_at(id) is some(row)
+          and identical(row, alias_row(name, @first_name(name)))
+          and rows.has(row)
+      }
+    } else {
+      prove @first_name(name) == name
+    }
+  }
+
+  rows
 }
 
 // Whether the survey already has all that the row says.
@@ -104,6 +138,31 @@ spec fn Survey.is_part_of(self, whole: Survey) -> Bool {
     }
 }
 
+proof fn stays_part_of(earlier: Survey, later: Survey, row: Entry, whole: Survey) {
+  require earlier.is_part_of(whole) and whole.backs(row)
+  require match row.change {
+    :report(report) => later.has_recorded(earlier, report)
+    :alias(alias) => later.has_joined(earlier, alias)
+  }
+
+  claim later.is_part_of(whole)
+
+  prove every name: PathName {
+    whole.first_name(whole.first_name(name)) == whole.first_name(name)
+  }
+
+  prove every name: PathName {
+    whole.first_name(earlier.first_name(name)) == whole.first_name(name)
+  }
+
+  prove every a: PathName, b: PathName, spot: Spot {
+    if whole.is_same_path(a, b) {
+      whole.height_at(a, spot) == whole.height_at(b, spot)
+        and whole.is_reported(a, spot) == whole.is_reported(b, spot)
+    }
+  }
+}
+
 // `saved` is any survey that the rows could have come from.
 fn load(rows: [Entry], saved: Survey) -> Survey {
   claim every row in rows { result.covers(row) }
@@ -116,7 +175,11 @@ fn load(rows: [Entry], saved: Survey) -> Survey {
       survey.is_part_of(saved)
     }
 
+    spec earlier = survey
     survey.restore(row)
+    prove if earlier.is_part_of(saved) and saved.backs(row) { survey.is_part_of(saved) } by {
+      stays_part_of(earlier, survey, row, saved)
+    }
   }
 
   survey

@@ -2,6 +2,7 @@
 part snapshot
 
 import bytes { Bytes }
+import cost
 import server/state_machine
 import ./aliases { Aliases, NameId }
 import ./link { Hop, Link, Obstacle, Plan }
@@ -51,7 +52,7 @@ pub type Survey { paths: Map<PathName, Profile> = Map(), aliases: Aliases = Alia
 
   // Heights are only kept under a path's first name, so an alias hides none.
   claim every id in 0..@paths.size {
-    @aliases.resolve(NameId(id)) == id or @paths.value_at(id).is_empty()
+    @aliases.first_of(id) == id or @paths.value_at(id).is_empty()
   }
 
   // No obstacle ever looks lower than it did, whichever method changes the survey.
@@ -73,17 +74,32 @@ pub type Survey { paths: Map<PathName, Profile> = Map(), aliases: Aliases = Alia
 
 // The first name of the path that `name` stands for.
 pub spec fn Survey.first_name(self, name: PathName) -> read PathName {
+  opaque
   id = @paths.position(name) else return name
-  @paths.key_at(@aliases.resolve(NameId(id)))
+  @paths.key_at(@aliases.first_of(id))
 }
 
 // The position of a path's first name and its heights, unless the name is unknown.
 fn Survey.locate(self, path: PathName) -> NameId? {
+  claim cost.steps() <= 100  // however many names there are
+
   @aliases.resolve(NameId(try @paths.position(path)))
 }
 
 // Like `locate`, but an unknown name becomes a path with no reports.
 fn Survey.locate_or_add(edit self, path: PathName) -> NameId {
+  claim @locate(path) == result
+  claim if (old @paths).has(path) { identical(self, old self) }
+  claim every name: PathName {
+    (old self).locate(name) is none or @locate(name) == (old self).locate(name)
+  }
+
+  claim every name: PathName { @first_name(name) == (old self).first_name(name) }
+  claim every name: PathName, spot: Spot {
+    @height_at(name, spot) == (old self).height_at(name, spot)
+      and @is_reported(name, spot) == (old self).is_reported(name, spot)
+  }
+
   id = NameId(@paths.position_or_insert(path, Profile.new()))
   if id == @aliases.size() { @aliases.add() }
   @aliases.resolve(id)
@@ -191,13 +207,29 @@ fn Survey.join(edit self, alias: Alias) {
     identical(self, old self)
   }
 
+  // A merge adds no entry, so it can't be what makes the tables grow.
+  claim if (old @paths).has(alias.name) and (old @paths).has(alias.path) {
+    @paths.size == old @paths.size
+  }
+
   from = @locate_or_add(alias.name)
   to = @locate_or_add(alias.path)
+  prove @first_name(alias.name) == @paths.key_at(from)
+    and @first_name(alias.path) == @paths.key_at(to)
+  prove (from == to) == (old self).is_same_path(alias.name, alias.path)
+  prove if from == to { @has_joined(old self, alias) } by {
+    is_joined_already(self, alias)
+    joins_from_the_same_start(old self, self, self, alias)
+  }
+
   if from == to { return }
 
+  spec earlier = self
   own = replace(edit @paths.value_at(from), Profile.new())
   @paths.value_at(to).merge(own)
   @aliases.join(from, to)
+  proof ids_join_paths(earlier, self, alias, from, to)
+  proof joins_from_the_same_start(old self, earlier, self, alias)
 }
 
 // Nothing in the stretch is above `height`, and something reaches it unless it's 0.
@@ -360,4 +392,64 @@ pub proof fn no_alias_raises_a_margin(
   claim if earlier.answer(:sight(path, link)) is :sight(before) {
     later.answer(:sight(path, link)) is :sight(after) and after.margin <= before.margin
   }
+}
+
+// ## For the proof of `join`
+
+// What `join` does by position is what `has_joined` says by name.
+proof fn ids_join_paths(earlier: Survey, later: Survey, alias: Alias, from: NameId, to: NameId) {
+  require earlier.locate(alias.name) == from and earlier.locate(alias.path) == to and from != to
+  require later.paths.size == earlier.paths.size
+  require every id in 0..earlier.paths.size {
+    first = earlier.aliases.first_of(id)
+    later.paths.key_at(id) == earlier.paths.key_at(id)
+      and later.aliases.first_of(id) == (if first == from { Int(to) } else { first })
+      and (id == from
+        or id == to
+        or identical(later.paths.value_at(id), earlier.paths.value_at(id)))
+  }
+
+  require every spot: Spot {
+    a = earlier.paths.value_at(from)
+    b = earlier.paths.value_at(to)
+    later.paths.value_at(to).height_at(spot) == max(a.height_at(spot), b.height_at(spot))
+      and later.paths.value_at(to).is_reported(spot) == (a.is_reported(spot) or b.is_reported(spot))
+  }
+
+  claim later.has_joined(earlier, alias)
+
+  prove every name: PathName { later.paths.position(name) == earlier.paths.position(name) }
+  prove every name: PathName {
+    earlier.is_same_path(name, alias.name) == (earlier.locate(name) == from)
+  }
+
+  prove every name: PathName {
+    earlier.is_same_path(name, alias.path) == (earlier.locate(name) == to)
+  }
+
+  prove every name: PathName {
+    later.locate(name) == if earlier.locate(name) == from { some(to) } else { earlier.locate(name) }
+  }
+
+  prove every name: PathName {
+    later.first_name(name)
+      == earlier.first_name(if earlier.is_same_path(name, alias.name) { alias.path } else { name })
+  }
+}
+
+// Adding a name that has no reports changes nothing that `has_joined` looks at.
+proof fn joins_from_the_same_start(start: Survey, earlier: Survey, later: Survey, alias: Alias) {
+  require later.has_joined(earlier, alias)
+  require every name: PathName { earlier.first_name(name) == start.first_name(name) }
+  require every name: PathName, spot: Spot {
+    earlier.height_at(name, spot) == start.height_at(name, spot)
+      and earlier.is_reported(name, spot) == start.is_reported(name, spot)
+  }
+
+  claim later.has_joined(start, alias)
+}
+
+proof fn is_joined_already(survey: Survey, alias: Alias) {
+  require survey.is_same_path(alias.name, alias.path)
+  claim survey.has_joined(survey, alias)
 }
