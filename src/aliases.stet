@@ -63,6 +63,7 @@ fn Aliases.climb(self, name: NameId) -> (NameId, Top) {
 
   var at = name
   loop {
+    // Each step stays in the same tree, and is one level nearer to its top.
     invariant at < @size() and @places[at].top == @places[name].top
     invariant cost.steps() + @places[at].depth <= 32
     decreases @places[at].depth

@@ -217,10 +217,7 @@ fn Survey.join(edit self, alias: Alias) {
   prove @first_name(alias.name) == @paths.key_at(from)
     and @first_name(alias.path) == @paths.key_at(to)
   prove (from == to) == (old self).is_same_path(alias.name, alias.path)
-  prove if from == to { @has_joined(old self, alias) } by {
-    is_joined_already(self, alias)
-    joins_from_the_same_start(old self, self, self, alias)
-  }
+  prove if from == to { @has_joined(old self, alias) } by { is_joined_already(self, alias) }
 
   if from == to { return }
 
@@ -419,22 +416,6 @@ proof fn ids_join_paths(earlier: Survey, later: Survey, alias: Alias, from: Name
   claim later.has_joined(earlier, alias)
 
   prove every name: PathName { later.paths.position(name) == earlier.paths.position(name) }
-  prove every name: PathName {
-    earlier.is_same_path(name, alias.name) == (earlier.locate(name) == from)
-  }
-
-  prove every name: PathName {
-    earlier.is_same_path(name, alias.path) == (earlier.locate(name) == to)
-  }
-
-  prove every name: PathName {
-    later.locate(name) == if earlier.locate(name) == from { some(to) } else { earlier.locate(name) }
-  }
-
-  prove every name: PathName {
-    later.first_name(name)
-      == earlier.first_name(if earlier.is_same_path(name, alias.name) { alias.path } else { name })
-  }
 }
 
 // Adding a name that has no reports changes nothing that `has_joined` looks at.
