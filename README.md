@@ -123,7 +123,7 @@ In simulation:
 - That answers to crews and planners who act at once fit some sequential order, so that each reflects the reports and aliases acknowledged before it.
 - That acknowledged reports outlast restarts, crashes, power failures and bad disks, even in the middle of a backlog or of compacting the log.
 - That an acknowledged alias outlasts a restart, a crash, a power failure, a bad disk or a compaction, and that one that can't be saved gets `RETRY`.
-- That a snapshot from before there were aliases still opens.
+- That snapshots from earlier builds still open, with or without aliases.
 - That a question about a link writes nothing, and doesn't wait for the lines behind it.
 - That each line of a batch gets its own reply, even if only some of them fail.
 - The three timeouts, the limit on a line's length, and turning away HTTP and TLS.

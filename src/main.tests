@@ -377,9 +377,11 @@ const old_snapshot_hex: List<Text> = [
   "3231333439362031200a",
 ]
 
-fn with_old_data(scene: fn()) {
+fn with_old_data(scene: fn()) { with_snapshot(old_snapshot_hex, scene) }
+
+fn with_snapshot(hex: [Text], scene: fn()) {
   empty_log = concat(["\n{"-".repeat(62)}\n"])
-  snapshot = codec.from_hex(old_snapshot_hex.join("")) else panic("the snapshot isn't hex")
+  snapshot = codec.from_hex(hex.join("")) else panic("the snapshot isn't hex")
   scenarios.run(
     main,
     settings: ["--listen", "127.0.0.1:8090"],
@@ -693,6 +695,54 @@ test "an alias that can't be saved is told to retry and isn't seen, even if it's
     set_disk_fault(:ok)
     wait(10s)
     expect send("planner", "ALIAS butte mesa\nCLEARS butte 20") == "OK\nNO"
+  })
+}
+
+// The snapshot that the first build with aliases left. mesa is also hop-7 and l-0412, and lake is
+// also pond.
+const aliased_snapshot_hex: List<Text> = [
+  "0a".repeat(46),
+  "31313331313534323836202332203339330a0a3236383031313236383620302052820000207302c1502d83ff",
+  "6eb1c978d5199065446d6573611a203005820000207302c1502d83ff6eb1c978d5190852446d6573611aa025",
+  "26820000207302c1502d83ff6eb1c978d519cc5b446d6573611a00093d820000207302c1502d83ff6eb1c978",
+  "d519324b446d6573611ac03046820000207302c1502d83ff6eb1c978d5197869446d6573611ac0c62d820000",
+  "207302c1502d83ff6eb1c978d5191c25446d6573611a804f12820000207302c1502d83ff6eb1c978d500446c",
+  "616b651aa08601820000207302c1502d83ff6eb1c978d519b80b446c616b651a60aefb4a820000207302c171",
+  "fc82df30b1c945686f702d37446d657361820000207302c171fc82df30b1c9466c2d30343132446d65736182",
+  "0000207302c171fc82df30b1c944706f6e64446c616b650a0a323138343231333439362031200a",
+]
+
+test "a merged path has the reports of both, and its old first name is then an alias" {
+  with_snapshot(aliased_snapshot_hex, () => {
+    expect_replies("planner", [
+      ("REPORT butte 3000 25\nREPORT butte 3500 29", "OK\nOK"),
+      ("ALIAS b-2 butte\nALIAS butte hop-7", "OK\nOK"),
+      ("TALLEST b-2 3000 3000", "HEIGHT 27"),
+      (
+        "BLOCKERS l-0412 0 40 5000 20 5.8",
+        "BLOCKERS 4 3500 29 -7.731 3000 27 -4.081 4000 23.5 -3.596 4600 19.25 -0.377",
+      ),
+      ("ALIAS butte lake", name_taken),
+      ("ALIAS b-2 lake", name_taken),
+    ])
+  })
+}
+
+test "only a path's first name can be merged again, also after any kind of restart" {
+  with_snapshot(aliased_snapshot_hex, () => {
+    expect_replies("crew", [
+      ("REPORT knoll 50 4\nALIAS k-1 knoll\nALIAS knoll pond", "OK\nOK\nOK"),
+      ("REPORT shore 900 6\nALIAS lake shore", "OK\nOK"),
+    ])
+
+    restart_each_way()
+    expect_replies("planner", [
+      ("TALLEST k-1 0 1000", "HEIGHT 6"),
+      ("TALLEST shore 0 100", "HEIGHT 4"),
+      ("ALIAS lake mesa", name_taken),
+      ("REPORT cove 10 2\nALIAS shore cove", "OK\nOK"),
+      ("TALLEST pond 0 20", "HEIGHT 2"),
+    ])
   })
 }
 
