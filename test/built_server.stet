@@ -7,16 +7,31 @@ import streams
 
 fn server_port() -> net.Port { settings.port("PORT") else panic("PORT isn't set") }
 
+pub fn program() -> Setting { Env.get("PROGRAM") else panic("PROGRAM isn't set") }
+
 // `memory` is a limit for the whole process, such as "32M".
 pub fn start_server(memory: Setting? = none) -> exec.Child {
-  program = Env.get("PROGRAM") else panic("PROGRAM isn't set")
-  command = exec.any_program(program, ["--listen", "127.0.0.1:{server_port()}"])
-  var options = exec.Start { output: :pipe, error: :inherit }
+  var options = exec.Start {}
   if memory is some(limit) {
     options.settings.push(exec.EnvVar { name: "STET_MEMORY", value: limit })
   }
 
-  :started(server) = exec.start(command, options) else panic("the server didn't start")
+  wait_to_listen(launch("data", options))
+}
+
+// Starts a server that has to find its data in `folder`. It may refuse to.
+pub fn launch_on(folder: Text) -> exec.Child {
+  launch(folder, exec.Start { settings: [exec.EnvVar { name: "DATA_THERE", value: "1" }] })
+}
+
+fn launch(folder: Text, options: exec.Start) -> exec.Child {
+  command = exec.any_program(program(), ["--listen", "127.0.0.1:{server_port()}", "--data", folder])
+  started = exec.start(command, exec.Start { ..options, output: :pipe, error: :inherit })
+  :started(server) = take started else panic("the server didn't start")
+  server
+}
+
+pub fn wait_to_listen(take server: exec.Child) -> exec.Child {
   if Exec.stream(server, :output)?.next() is none { panic("the server didn't listen") }
   server
 }
