@@ -20,6 +20,7 @@ None.
 14. An `ALIAS` that gets `ERR` or `UNSURVEYED` changes no name and no height.
 15. A merge hides no report and loses no name, also after a restart or a crash.
 16. How many names a path has never makes a merge hold up or shut out the crews. A merge needs no more memory for them, and one of small paths costs about what a plain alias does, whichever way round it's given.
+17. A backup made as README.md says has every report and alias acknowledged before it, and is refused if its reports are cut short. That rests on README.md's rule for when the data may be copied, moved or restored. The server doesn't guess what was done to its files.
 
 ## Other rules that a user would notice
 - `TALLEST` and `CLEARS` take an unknown path as empty, so to them a misspelled name looks like a clear path.

@@ -18,6 +18,39 @@ There's no sign-in or encryption, and a report or an alias can't be taken back, 
 
 Once there's data, set `DATA_THERE=1`. Otherwise a mistyped `--data` starts an empty survey, in which `CLEARS` finds every path clear. If the server shares its machine, give it a memory limit, as in `STET_MEMORY=2G`.
 
+## Backups
+**Only copy, move or restore the data after the server has been stopped with SIGTERM, and has exited. After a crash, start and stop it once first.** The server can't always tell when this rule is broken:
+- **If you copy it while the server runs,** the copy may be damaged. Nothing says so until a server refuses it, and by then the only way to get the heights back may be to walk every path again.
+- **If you copy it straight after a crash or a kill,** a copy that's cut short can still open, with no more than a warning, and lack acknowledged reports and aliases. A blocked link can then look clear.
+- **If you move or replace it while the server runs,** a report or an alias can get `OK` just afterward, and be missing after the next start.
+
+Stop the server, and run the commands below in bash, from the project's top. They take the data to be in `data`, and each set prints a last line to say that it worked. If that line is missing, it didn't. They use `start_and_stop.sh`, which starts the built server on a folder and stops it again. That's the start and stop that a crash calls for, and it fails if the folder is in use or damaged.
+
+### Making a backup
+    bash start_and_stop.sh data &&
+      mkdir -m 700 backup && cp data/* backup && sync backup/* backup . &&
+      diff -r data backup && echo "The backup is made."
+
+It has every report and alias that was acknowledged before it, and you can now start the server again. Keep it on another disk. This won't write over an earlier `backup`, so move that away first.
+
+### Checking a backup
+Do this when it's made, and whenever it has been copied. It tries a spare copy, so the server can be running.
+
+    rm -rf backup.trial && mkdir -m 700 backup.trial && cp backup/* backup.trial &&
+      bash start_and_stop.sh backup.trial &&
+      rm -r backup.trial && echo "The backup is good."
+
+A backup whose reports are cut short is refused as damaged, with exit code 4.
+
+### Restoring a backup
+    { bash start_and_stop.sh data || test $? != 3; } &&
+      rm -rf data.new && mkdir -m 700 data.new && cp backup/* data.new &&
+      bash start_and_stop.sh data.new &&
+      mkdir -p data && mv -T data "data.replaced-$(date +%s)" && mv -T data.new data &&
+      sync . && echo "The backup is restored."
+
+This replaces nothing if the server is still running, or the backup is refused. It may first complain of the old data, if that's damaged or missing. The old folder is kept as `data.replaced-…`. Reports and aliases from after the backup aren't restored, so they have to be sent again.
+
 ## The protocol
 Each request is one line, and gets one line in reply. You can send many without waiting, and they're run and answered in order. Read the replies as you go if you send more than a few thousand, or both ends can end up waiting, until the server cuts you off after a minute.
 
@@ -140,6 +173,7 @@ On the built server, by the scripts in test/:
 - Two large paths are merged with no memory for a second copy. Aliases then fill the memory, get `RETRY`, and outlast a kill and a shutdown.
 - At a limit of 48 MB, a path with 260,000 aliases is merged into one with a long name, and reports still get `OK`, also after a kill and a shutdown.
 - 100,000 merges of small paths take under 3 seconds. With a million aliases, 1000 merges take under 2, and a start after a kill under 3.
+- The commands for backups run as shown. After a shutdown or a kill, a backup restores every acknowledged report and alias, and it's refused wherever the file with its reports is cut. A running server's folder is neither copied nor replaced.
 - With no room for another connection, it tells a new client to retry and keeps serving the others.
 
 All heights are held in memory. In a trial by hand, 5 million spots took 300 MB and 22 seconds to report. At that size, replies pause for about a second whenever the log is compacted. A question about a link took about 20 ms with 100,000 spots in its stretch, and up to a second with 3 million. Other clients wait for that long. They also wait for an `ALIAS` that merges two paths, which took 0.3 seconds with 2 million spots in each. The paths' names add nothing to that: 100,000 merges of small paths took half a second, as plain aliases do.

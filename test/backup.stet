@@ -7,6 +7,7 @@ import ./built_server {
 }
 
 const readme: [u8] = embed "../README.md"
+const start_and_stop: [u8] = embed "../start_and_stop.sh"
 
 // Returns the exit code.
 fn run_bash(commands: Text) -> Int {
@@ -136,6 +137,12 @@ fn refuse_every_cut(ending: Ending) {
     expect_code("checking a backup that's cut at {size}", follow(checking), 4)
   }
 
+  for size in [30, 1, 0] {
+    shell("truncate --size {size} backup/*")
+    expect_code("checking a backup whose files are all cut at {size}", follow(checking), 4)
+  }
+
+  io.save(file, whole[..whole.size - 1])
   expect_code("restoring a backup that's cut", follow(restoring), 4)
   kept = wait_to_listen(launch_on("data"))
   converse([("TALLEST hop-7 0 999", "HEIGHT 26")])
@@ -168,6 +175,7 @@ fn with_no_data<E>(scene: fn() fails E) {
 
 fn main() {
   shell("mkdir tmp && ln -s '{program()}' tmp/main")
+  io.save("start_and_stop.sh", start_and_stop)
   back_up_a_merged_path()
   with_no_data(() => leave_a_running_server_alone())
   for ending in Ending.all {

@@ -1,0 +1,18 @@
+#!/bin/bash
+# bash start_and_stop.sh FOLDER
+#
+# Starts the built server on FOLDER, on a spare local port, and stops it with SIGTERM once it has
+# loaded everything. The exit code is the server's: 0 if the data opened, 2 if it needs another
+# build, 3 if a server is using it, and 4 if it's damaged or missing. It needs bash 4.4 or later.
+folder=${1:?give the folder that holds the data}
+
+# The server would take files that are all cut down to one byte for a new, empty survey.
+if [ -z "$(find "$folder/" -type f -size +1c)" ]; then
+  echo "error: $folder holds no data" >&2
+  exit 4
+fi
+
+exec 3< <(DATA_THERE=1 exec tmp/main --listen 127.0.0.1:0 --data "$folder")
+server=$!
+if read -r _listening <&3; then kill -TERM "$server"; fi
+wait "$server"
