@@ -14,7 +14,7 @@ Then, in bash:
 
 That prints `OK`, `OK`, `HEIGHT 18.5` and `NO`.
 
-There's no sign-in or encryption, and a report or an alias can't be taken back, so only let crews and planners reach the port. Stop the server with SIGTERM. After a crash, start and stop the same build once before you upgrade it. Data from builds without `ALIAS` still opens, but they can't open it again afterward.
+There's no sign-in or encryption, and a report or an alias can't be taken back, so only let crews and planners reach the port. Stop the server with SIGTERM. After a crash, start and stop the same build once before you upgrade it. Read [Backups](#backups) before you copy or move the data. Data from builds without `ALIAS` still opens, but they can't open it again afterward.
 
 Once there's data, set `DATA_THERE=1`. Otherwise a mistyped `--data` starts an empty survey, in which `CLEARS` finds every path clear. If the server shares its machine, give it a memory limit, as in `STET_MEMORY=2G`.
 
@@ -132,8 +132,8 @@ The rules for heights, links and aliases are proved of the data in memory. That 
 - A well-formed `ALIAS` is refused exactly when `path` holds no report, or `name` is already an alias for another path. It then changes nothing.
 - Otherwise every name of either path stands for one path with the reports of both, and no other name or path changes.
 - No alias lowers a height, hides a report or raises a link's margin, by any name. Two names that stand for one path always will.
-- Finding a path by any name has a fixed limit on its steps, however many names there are, if a lookup in a hash table does.
-- So has joining two paths' names, which allocates no memory, and a merge adds no entry to the table of names. What the whole merge costs, with its heights, is only tested.
+- A question finds its path in a bounded number of steps, however many names there are. That assumes that a lookup in a hash table does.
+- Joining two paths' names takes a bounded number of steps too, and no memory, and a merge adds no entry to the table of names. What the whole merge costs, with its heights, is only tested.
 
 **Saved data.** The server logs each report and alias, and from time to time replaces that log with a snapshot.
 - A snapshot has every reported spot with its stored height, even if that's 0, and every alias. Loading it gives back exactly the same spots, heights and names.

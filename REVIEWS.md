@@ -1,4 +1,5 @@
 # Reviews
+The owner has settled all nine questions below. Merges no longer cost more for a path's names (5, 8 and 9), README.md has a rule and commands for backups (4, 6 and 7), and the rest stay as they are.
 
 ## 2027-01-07, at f5236d8, after `ALIAS` was added
 **No bug found.**
