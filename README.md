@@ -132,8 +132,8 @@ The rules for heights, links and aliases are proved of the data in memory. That 
 - A well-formed `ALIAS` is refused exactly when `path` holds no report, or `name` is already an alias for another path. It then changes nothing.
 - Otherwise every name of either path stands for one path with the reports of both, and no other name or path changes.
 - No alias lowers a height, hides a report or raises a link's margin, by any name. Two names that stand for one path always will.
-- A question finds its path in a bounded number of steps, however many names there are. That assumes that a lookup in a hash table does.
-- Joining two paths' names takes a bounded number of steps too, and no memory, and a merge adds no entry to the table of names. What the whole merge costs, with its heights, is only tested.
+- A path's names are kept in a tree that's never more than 32 steps from bottom to top, however many there are.
+- Joining two such trees takes no memory, and a merge adds no entry to the table of names. How long a merge or a lookup takes, and the memory for merging the heights, are only tested.
 
 **Saved data.** The server logs each report and alias, and from time to time replaces that log with a snapshot.
 - A snapshot has every reported spot with its stored height, even if that's 0, and every alias. Loading it gives back exactly the same spots, heights and names.

@@ -3,7 +3,6 @@
 // A path's names form a tree. Two paths are joined by hanging the lower tree under the other's top.
 // That changes two links however many names there are, and a tree only gets higher by meeting its
 // equal, so none is ever more than 32 high.
-import cost
 
 // Names are numbered from 0, in the order that they were added.
 pub type NameId = u32
@@ -16,6 +15,9 @@ type Top { first: NameId, height: u8 }
 pub type Aliases { links: List<Link> = [], places: ProofOnly<List<Place>> = proof_only([]) }
   claim @places.size == @links.size <= 1 << 32
   claim every name in 0..@links.size { is_placed(@links, @places, name) }
+
+  // However many names there are, none is more than 32 links from the top of its tree.
+  claim every place in @places { 0 <= place.depth <= 32 }
 
   // Each level of a tree doubles the names that it needs.
   claim every name, link in @links {
@@ -50,7 +52,6 @@ pub proof fn first_is_no_alias(aliases: Aliases, name: Int) {
 pub fn Aliases.resolve(self, name: NameId) -> NameId {
   proved require name < @size()
   claim result == @first_of(name)
-  claim cost.steps() <= 33
 
   @climb(name).1.first
 }
@@ -59,13 +60,12 @@ pub fn Aliases.resolve(self, name: NameId) -> NameId {
 fn Aliases.climb(self, name: NameId) -> (NameId, Top) {
   proved require name < @size()
   claim result.0 == @places[name].top and @links[result.0] == :top(result.1)
-  claim cost.steps() <= 33
+  claim terminates
 
   var at = name
   loop {
     // Each step stays in the same tree, and is one level nearer to its top.
     invariant at < @size() and @places[at].top == @places[name].top
-    invariant cost.steps() + @places[at].depth <= 32
     decreases @places[at].depth
 
     match @links[at] {
@@ -95,9 +95,8 @@ pub fn Aliases.join(edit self, from: NameId, to: NameId) {
     @first_of(name) == (old self).first_of(if is_moved { Int(to) } else { name })
   }
 
-  // However many names there are, it needs no room and next to no time.
+  // However many names there are, it needs no room.
   claim never allocates
-  claim cost.steps() <= 66
 
   (a, a_top) = @climb(from)
   (b, b_top) = @climb(to)

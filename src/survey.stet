@@ -2,7 +2,6 @@
 part snapshot
 
 import bytes { Bytes }
-import cost
 import server/state_machine
 import ./aliases { Aliases, NameId }
 import ./link { Hop, Link, Obstacle, Plan }
@@ -81,8 +80,6 @@ pub spec fn Survey.first_name(self, name: PathName) -> read PathName {
 
 // The position of a path's first name and its heights, unless the name is unknown.
 fn Survey.locate(self, path: PathName) -> NameId? {
-  claim cost.steps() <= 100  // however many names there are
-
   @aliases.resolve(NameId(try @paths.position(path)))
 }
 

@@ -1,5 +1,4 @@
 // What merges cost. main.tests has what they answer.
-import arrays
 import net
 import runtime
 import tasks
@@ -46,7 +45,7 @@ fn count_steps(work: fn()) -> Int {
 // A survey in which `merge` is about to join two small paths, while a third stands by.
 type Scene { survey: Survey, merge: Alias }
 
-fn Scene.new(histories: [History; 3]) -> Scene {
+fn Scene.new(histories: [History]) -> Scene {
   var survey = Survey.new()
   for n in 0..16 { survey.report_on("other-{n}") }  // A tiny Map would be unusually quick.
   name = survey.add_path("a", histories[0])
@@ -55,8 +54,8 @@ fn Scene.new(histories: [History; 3]) -> Scene {
   Scene { survey, merge: Alias { name, path } }
 }
 
-fn without_aliases(histories: [History; 3]) -> [History; 3] {
-  arrays.map(histories, history => History { ..history, count: 0 })
+fn without_aliases(histories: [History]) -> List<History> {
+  histories.map(history => History { ..history, count: 0 })
 }
 
 fn Scene.run_merge(edit self) { expect @survey.add_alias(@merge) succeeds }
@@ -66,7 +65,7 @@ fn Scene.ask(self, path: PathName) {
 }
 
 // How many more bytes the survey holds after the merge.
-fn measure_room(histories: [History; 3]) -> Int {
+fn measure_room(histories: [History]) -> Int {
   tasks.isolated(limits: tasks.Limits { memory: 64 << 20 }, () => {
     var scene = Scene(histories)
     before = read_meter(:memory_left)
@@ -88,7 +87,7 @@ test "a merge takes about as long, whatever names the paths have" (histories: [H
 
 test "a name that came by merges is about as fast as a plain alias" (histories: [History; 3]) {
   var scene = Scene(histories)
-  var plain = Scene(arrays.map(histories, history => History { ..history, growth: :aliases }))
+  var plain = Scene(histories.map(history => History { ..history, growth: :aliases }))
   scene.run_merge()
   plain.run_merge()
   for i, letter in ["a", "b", "c"] {
