@@ -1,5 +1,4 @@
 // These tests run the real main on a simulated network, disk and clock.
-import codec
 import concurrency_check
 import sim
 import tasks
@@ -7,28 +6,15 @@ import server/scenarios {
   becomes_true, checkpoint, close, count_files_containing, count_writes_containing, kill,
   power_loss, send_sigterm, set_disk_fault, start, wait, write_bytes, write_bytes_until,
 }
+import ./scenes/helpers { expect_replies, name_taken, report_mesa, restart_each_way, send }
+import ./scenes/snapshots { with_snapshot }
 import ./units { Meters }
 
 with scenarios
 
-fn with_server(scene: fn()) {
-  scenarios.run(main, settings: ["--listen", "127.0.0.1:8090"], scene)
-}
-
-// Sends lines on the named connection, which stays open, and returns the replies, if there are any.
-fn send(connection: Str, lines: Str) -> Text {
-  write_bytes(connection, "{lines}\n", 10s).bytes().utf8_lossy().trim_end()
-}
-
-// SIGTERM leaves a snapshot, and the others leave a log to run again.
-fn restart_each_way() {
-  match each(0..3) {
-    0 => send_sigterm()
-    1 => kill()
-    else => power_loss()
-  }
-
-  start([])
+// Starts the server on a disk that holds `files`, and plays the scene.
+pub fn with_server(files: [(Str, [u8])] = [], scene: fn()) {
+  scenarios.run(main, settings: ["--listen", "127.0.0.1:8090"], files: files, scene)
 }
 
 test "higher, lower and repeated reports are all acknowledged, and the highest stands" {
@@ -134,15 +120,6 @@ test "a shutdown doesn't wait for an idle client" {
 }
 
 // ## Links
-
-fn expect_replies(connection: Str, exchanges: [(Str, Str)]) {
-  for (request, reply) in exchanges { expect send(connection, request) == reply }
-}
-
-fn report_mesa() {
-  expect send("crew", "REPORT mesa 340 26\nREPORT mesa 2500 21\nREPORT mesa 4600 14")
-    == "OK\nOK\nOK"
-}
 
 test "a link is unsurveyed until its stretch has a report" {
   with_server(() => {
@@ -367,31 +344,8 @@ test "heights are kept through any kind of restart" {
   })
 }
 
-// The snapshot that the last build without aliases left, after four reports on mesa and one on
-// lake.
-const old_snapshot_hex: List<Text> = [
-  "0a".repeat(46),
-  "32323530373935353637202332203138380a0a333437343536353239332030205283ff6eb1c978d519906544",
-  "6d6573611a20300583ff6eb1c978d5190852446d6573611aa0252683ff6eb1c978d519cc5b446d6573611a00",
-  "093d83ff6eb1c978d519324b446d6573611ac0304683ff6eb1c978d500446c616b651aa086010a0a32313834",
-  "3231333439362031200a",
-]
-
-fn with_old_data(scene: fn()) { with_snapshot(old_snapshot_hex, scene) }
-
-fn with_snapshot(hex: [Text], scene: fn()) {
-  empty_log = concat(["\n{"-".repeat(62)}\n"])
-  snapshot = codec.from_hex(hex.join("")) else panic("the snapshot isn't hex")
-  scenarios.run(
-    main,
-    settings: ["--listen", "127.0.0.1:8090"],
-    files: [("data/state_machine.0", empty_log[..]), ("data/state_machine.1", snapshot[..])],
-    scene,
-  )
-}
-
 test "data that was saved as bare reports still opens, and can be added to" {
-  with_old_data(() => {
+  with_snapshot(snapshots.before_aliases, () => {
     expect send("crew", "REPORT mesa 5000 30") == "OK"
     if each(false, true) { kill() } else { send_sigterm() }
     start([])
@@ -587,10 +541,8 @@ test "whatever fails, two crews' backlogs keep what was acknowledged, and a rese
 
 // ## Aliases
 
-const name_taken = "ERR name: it's already an alias for another path"
-
 test "a path goes by its aliases, on every connection and after any kind of restart" {
-  with_old_data(() => {
+  with_snapshot(snapshots.before_aliases, () => {
     expect send("first", "SIGHT hop-7 0 40 5000 20 5.8") == "UNSURVEYED"
     expect send("first", "ALIAS hop-7 mesa") == "OK"
     expect_replies("second", [
@@ -698,22 +650,8 @@ test "an alias that can't be saved is told to retry and isn't seen, even if it's
   })
 }
 
-// The snapshot that the first build with aliases left. mesa is also hop-7 and l-0412, and lake is
-// also pond.
-const aliased_snapshot_hex: List<Text> = [
-  "0a".repeat(46),
-  "31313331313534323836202332203339330a0a3236383031313236383620302052820000207302c1502d83ff",
-  "6eb1c978d5199065446d6573611a203005820000207302c1502d83ff6eb1c978d5190852446d6573611aa025",
-  "26820000207302c1502d83ff6eb1c978d519cc5b446d6573611a00093d820000207302c1502d83ff6eb1c978",
-  "d519324b446d6573611ac03046820000207302c1502d83ff6eb1c978d5197869446d6573611ac0c62d820000",
-  "207302c1502d83ff6eb1c978d5191c25446d6573611a804f12820000207302c1502d83ff6eb1c978d500446c",
-  "616b651aa08601820000207302c1502d83ff6eb1c978d519b80b446c616b651a60aefb4a820000207302c171",
-  "fc82df30b1c945686f702d37446d657361820000207302c171fc82df30b1c9466c2d30343132446d65736182",
-  "0000207302c171fc82df30b1c944706f6e64446c616b650a0a323138343231333439362031200a",
-]
-
 test "a merged path has the reports of both, and its old first name is then an alias" {
-  with_snapshot(aliased_snapshot_hex, () => {
+  with_snapshot(snapshots.with_aliases, () => {
     expect_replies("planner", [
       ("REPORT butte 3000 25\nREPORT butte 3500 29", "OK\nOK"),
       ("ALIAS b-2 butte\nALIAS butte hop-7", "OK\nOK"),
@@ -729,7 +667,7 @@ test "a merged path has the reports of both, and its old first name is then an a
 }
 
 test "only a path's first name can be merged again, also after any kind of restart" {
-  with_snapshot(aliased_snapshot_hex, () => {
+  with_snapshot(snapshots.with_aliases, () => {
     expect_replies("crew", [
       ("REPORT knoll 50 4\nALIAS k-1 knoll\nALIAS knoll pond", "OK\nOK\nOK"),
       ("REPORT shore 900 6\nALIAS lake shore", "OK\nOK"),
