@@ -6,7 +6,9 @@ import server/scenarios {
   becomes_true, checkpoint, close, count_files_containing, count_writes_containing, kill,
   power_loss, send_sigterm, set_disk_fault, start, wait, write_bytes, write_bytes_until,
 }
-import ./scenes/helpers { expect_replies, name_taken, report_mesa, restart_each_way, send }
+import ./scenes/helpers {
+  expect_accepted, expect_batch, expect_replies, name_taken, report_mesa, restart_each_way, send,
+}
 import ./scenes/snapshots { with_snapshot }
 import ./units { Meters }
 
@@ -68,9 +70,13 @@ test "a line that isn't a command closes the connection" {
 
 test "lines that are sent together are run and answered in order" {
   with_server(() => {
-    lines = ["TALLEST a 0 9", "REPORT a 1 5\r", "", "REPORT a x 6", "TALLEST a 0 9", "CLEARS a 5"]
-    expect send("crew", lines.join("\n")).lines().map(reply => reply.first_bytes(8))
-      == ["HEIGHT 0", "OK", "ERR spot", "HEIGHT 5", "NO"]
+    expect_batch("crew", [
+      ("TALLEST a 0 9", "HEIGHT 0"),
+      ("REPORT a 1 5\r\n", "OK"),  // This ends in CR LF, and a blank line follows it.
+      ("REPORT a x 6", "ERR spot: use meters from 0 to 1000000, with up to 3 decimals"),
+      ("TALLEST a 0 9", "HEIGHT 5"),
+      ("CLEARS a 5", "NO"),
+    ])
   })
 }
 
@@ -336,11 +342,18 @@ test "a web page can't send reports behind a very long URL" {
 
 test "heights are kept through any kind of restart" {
   with_server(() => {
-    reports = "REPORT ridge 340 18.5\nREPORT ridge 900 7\nREPORT lake 340 4\nREPORT ridge 900 9"
-    expect send("crew", reports) == "OK\nOK\nOK\nOK"
+    expect_accepted("crew", [
+      "REPORT ridge 340 18.5",
+      "REPORT ridge 900 7",
+      "REPORT lake 340 4",
+      "REPORT ridge 900 9",
+    ])
     restart_each_way()
-    expect send("planner", "TALLEST ridge 0 899\nTALLEST ridge 341 900\nTALLEST lake 0 900")
-      == "HEIGHT 18.5\nHEIGHT 9\nHEIGHT 4"
+    expect_batch("planner", [
+      ("TALLEST ridge 0 899", "HEIGHT 18.5"),
+      ("TALLEST ridge 341 900", "HEIGHT 9"),
+      ("TALLEST lake 0 900", "HEIGHT 4"),
+    ])
   })
 }
 
@@ -375,7 +388,7 @@ test "a resent report changes no height, even when the log is run again" {
   with_server(() => {
     expect send("crew", "REPORT ridge 340 18.5") == "OK"
     close("crew")
-    expect send("crew", "REPORT ridge 340 18.5\nREPORT ridge 340 3") == "OK\nOK"
+    expect_accepted("crew", ["REPORT ridge 340 18.5", "REPORT ridge 340 3"])
     expect send("planner", "TALLEST ridge 0 900") == "HEIGHT 18.5"
 
     kill()
@@ -388,8 +401,10 @@ test "a report that can't be saved is neither acknowledged nor seen, even if it'
   with_server(() => {
     expect send("crew", "REPORT ridge 340 5") == "OK"
     set_disk_fault(:full)
-    expect send("crew", "REPORT ridge 340 9\nREPORT ridge 340 9")
-      == "RETRY unavailable\nRETRY unavailable"
+    expect_batch("crew", [
+      ("REPORT ridge 340 9", "RETRY unavailable"),
+      ("REPORT ridge 340 9", "RETRY unavailable"),
+    ])
     expect send("crew", "REPORT ridge 340 5") == "RETRY unavailable"  // A resend needs room too.
     expect send("planner", "TALLEST ridge 0 900") == "HEIGHT 5"
 
@@ -404,9 +419,12 @@ test "each line of a batch gets its own reply, when only some of them can be run
   with_server(() => {
     expect send("crew", "REPORT ridge 340 5") == "OK"
     set_disk_fault(:full)
-    lines = ["REPORT ridge 340 9", "TALLEST ridge 0 900", "REPORT lake 1 9", "CLEARS lake 9"]
-    expect send("crew", lines.join("\n")).lines()
-      == ["RETRY unavailable", "HEIGHT 5", "RETRY unavailable", "YES"]
+    expect_batch("crew", [
+      ("REPORT ridge 340 9", "RETRY unavailable"),
+      ("TALLEST ridge 0 900", "HEIGHT 5"),
+      ("REPORT lake 1 9", "RETRY unavailable"),
+      ("CLEARS lake 9", "YES"),
+    ])
   })
 }
 
@@ -449,7 +467,10 @@ test "whatever fails, a report that's resent until it's acknowledged is kept" {
     expect becomes_true(1m, () => send("reconnected", "REPORT ridge 340 9") == "OK")
     power_loss()
     start([])
-    expect send("planner", "TALLEST ridge 100 100\nTALLEST ridge 340 340") == "HEIGHT 5\nHEIGHT 9"
+    expect_batch("planner", [
+      ("TALLEST ridge 100 100", "HEIGHT 5"),
+      ("TALLEST ridge 340 340", "HEIGHT 9"),
+    ])
   })
 }
 
@@ -531,8 +552,7 @@ test "whatever fails, two crews' backlogs keep what was acknowledged, and a rese
 
     unacknowledged = List.filled_by(count, i => i).filter(i => eastward.get(i) != "OK")
     if not unacknowledged.is_empty() {
-      resent = send("reconnected", unacknowledged.map(i => reports[i]).join("\n"))
-      expect resent.lines() == List.filled(unacknowledged.size, "OK")
+      expect_accepted("reconnected", unacknowledged.map(i => reports[i]))
     }
 
     expect read_ridge("auditor", count) == List.filled(count, true)
@@ -556,7 +576,13 @@ test "a path goes by its aliases, on every connection and after any kind of rest
         "BLOCKERS 3 3000 27 -4.081 4000 23.5 -3.596 4600 19.25 -0.377",
       ),
       ("MAST hop-7 0 40 5000 ? 5.8", "MAST 26.804"),
-      ("alias L-0412 Hop-7\nREPORT l-0412 1200 9.5\nTALLEST mesa 1000 2000", "OK\nOK\nHEIGHT 9.5"),
+    ])
+    expect_batch("second", [
+      ("alias L-0412 Hop-7", "OK"),
+      ("REPORT l-0412 1200 9.5", "OK"),
+      ("TALLEST mesa 1000 2000", "HEIGHT 9.5"),
+    ])
+    expect_replies("second", [
       ("ALIAS hop-7 mesa", "OK"),
       ("ALIAS hop-7 l-0412", "OK"),
       ("ALIAS hop-7 lake", name_taken),
@@ -578,7 +604,7 @@ test "a path goes by its aliases, on every connection and after any kind of rest
 test "an alias that's refused changes nothing, and the connection carries on" {
   with_server(() => {
     report_mesa()
-    expect send("planner", "REPORT lake 100 0\nALIAS hop-7 mesa") == "OK\nOK"
+    expect_accepted("planner", ["REPORT lake 100 0", "ALIAS hop-7 mesa"])
     for (line, reply) in [
       ("ALIAS butte", "ERR usage: ALIAS name path"),
       ("ALIAS butte mesa lake", "ERR usage: ALIAS name path"),
@@ -593,7 +619,7 @@ test "an alias that's refused changes nothing, and the connection carries on" {
       expect not write_bytes("planner", "", 1s).is_closed()
     }
 
-    expect send("planner", "TALLEST butte 0 5000\nREPORT msea 1 2") == "HEIGHT 0\nOK"
+    expect_batch("planner", [("TALLEST butte 0 5000", "HEIGHT 0"), ("REPORT msea 1 2", "OK")])
     restart_each_way()
     for (path, tallest) in [("butte", 0), ("mesa", 26), ("hop-7", 26), ("lake", 0), ("msea", 2)] {
       expect send("auditor", "TALLEST {path} 0 5000") == "HEIGHT {tallest}"
@@ -604,16 +630,19 @@ test "an alias that's refused changes nothing, and the connection carries on" {
 test "a path's first name can be given as an alias for itself" {
   with_server(() => {
     report_mesa()
-    expect send("planner", "ALIAS mesa MESA\nALIAS hop-7 mesa\nALIAS mesa hop-7") == "OK\nOK\nOK"
-    expect send("planner", "TALLEST mesa 0 5000\nTALLEST hop-7 0 5000") == "HEIGHT 26\nHEIGHT 26"
+    expect_accepted("planner", ["ALIAS mesa MESA", "ALIAS hop-7 mesa", "ALIAS mesa hop-7"])
+    expect_batch("planner", [
+      ("TALLEST mesa 0 5000", "HEIGHT 26"),
+      ("TALLEST hop-7 0 5000", "HEIGHT 26"),
+    ])
   })
 }
 
 test "a name that has reports and aliases of its own brings them to the path" {
   with_server(() => {
     report_mesa()
+    expect_accepted("crew", ["REPORT hop-7 340 12", "REPORT hop-7 2500 30", "REPORT hop-7 9000 0"])
     expect_replies("crew", [
-      ("REPORT hop-7 340 12\nREPORT hop-7 2500 30\nREPORT hop-7 9000 0", "OK\nOK\nOK"),
       ("ALIAS l-0412 hop-7", "OK"),
       ("ALIAS hop-7 mesa", "OK"),
       ("ALIAS l-0412 mesa", "OK"),
@@ -636,8 +665,11 @@ test "an alias that can't be saved is told to retry and isn't seen, even if it's
     report_mesa()
     expect send("planner", "ALIAS hop-7 mesa") == "OK"
     set_disk_fault(:full)
-    expect send("planner", "ALIAS butte mesa\nALIAS butte mesa\nCLEARS butte 20").lines()
-      == ["RETRY unavailable", "RETRY unavailable", "YES"]
+    expect_batch("planner", [
+      ("ALIAS butte mesa", "RETRY unavailable"),
+      ("ALIAS butte mesa", "RETRY unavailable"),
+      ("CLEARS butte 20", "YES"),
+    ])
     expect_replies("planner", [
       ("ALIAS hop-7 mesa", "RETRY unavailable"),  // A resend needs room too.
       ("ALIAS butte msea", "RETRY unavailable"),
@@ -646,15 +678,15 @@ test "an alias that can't be saved is told to retry and isn't seen, even if it's
 
     set_disk_fault(:ok)
     wait(10s)
-    expect send("planner", "ALIAS butte mesa\nCLEARS butte 20") == "OK\nNO"
+    expect_batch("planner", [("ALIAS butte mesa", "OK"), ("CLEARS butte 20", "NO")])
   })
 }
 
 test "a merged path has the reports of both, and its old first name is then an alias" {
   with_snapshot(snapshots.with_aliases, () => {
+    expect_accepted("planner", ["REPORT butte 3000 25", "REPORT butte 3500 29"])
+    expect_accepted("planner", ["ALIAS b-2 butte", "ALIAS butte hop-7"])
     expect_replies("planner", [
-      ("REPORT butte 3000 25\nREPORT butte 3500 29", "OK\nOK"),
-      ("ALIAS b-2 butte\nALIAS butte hop-7", "OK\nOK"),
       ("TALLEST b-2 3000 3000", "HEIGHT 27"),
       (
         "BLOCKERS l-0412 0 40 5000 20 5.8",
@@ -668,19 +700,17 @@ test "a merged path has the reports of both, and its old first name is then an a
 
 test "only a path's first name can be merged again, also after any kind of restart" {
   with_snapshot(snapshots.with_aliases, () => {
-    expect_replies("crew", [
-      ("REPORT knoll 50 4\nALIAS k-1 knoll\nALIAS knoll pond", "OK\nOK\nOK"),
-      ("REPORT shore 900 6\nALIAS lake shore", "OK\nOK"),
-    ])
+    expect_accepted("crew", ["REPORT knoll 50 4", "ALIAS k-1 knoll", "ALIAS knoll pond"])
+    expect_accepted("crew", ["REPORT shore 900 6", "ALIAS lake shore"])
 
     restart_each_way()
     expect_replies("planner", [
       ("TALLEST k-1 0 1000", "HEIGHT 6"),
       ("TALLEST shore 0 100", "HEIGHT 4"),
       ("ALIAS lake mesa", name_taken),
-      ("REPORT cove 10 2\nALIAS shore cove", "OK\nOK"),
-      ("TALLEST pond 0 20", "HEIGHT 2"),
     ])
+    expect_accepted("planner", ["REPORT cove 10 2", "ALIAS shore cove"])
+    expect send("planner", "TALLEST pond 0 20") == "HEIGHT 2"
   })
 }
 
@@ -893,8 +923,7 @@ fn check_named_history(take calls: List<Call<NamedStep>>) {
 }
 
 fn check_replies(connection: Str, edit model: NamedModel, steps: [NamedStep]) {
-  expect send(connection, steps.map(step => step.line()).join("\n"))
-    == steps.map(step => model.reply(step)).join("\n")
+  expect_batch(connection, steps.map(step => (step.line(), model.reply(step))))
 }
 
 test "any aliases, reports and questions get the model's replies, across a restart" (
@@ -945,7 +974,7 @@ const lake_spot_count = 100
 // slows the disk, so that other things can happen during the compaction.
 fn approach_compaction() {
   reports = List.filled_by(lake_spot_count, i => "REPORT lake {i * 9999} {i + 1}")
-  expect send("earlier", reports.join("\n")).lines() == List.filled(lake_spot_count, "OK")
+  expect_accepted("earlier", reports)
   wait(299.5s)
   expect lake_file_count() == 1
   set_disk_fault(:slow(200ms))
@@ -965,9 +994,9 @@ fn wait_for_compaction() {
 }
 
 fn check_lake() {
-  questions = List.filled_by(lake_spot_count, i => "TALLEST lake {i * 9999} {i * 9999}")
-  expect send("auditor", questions.join("\n"))
-    == List.filled_by(lake_spot_count, i => "HEIGHT {i + 1}").join("\n")
+  expect_batch("auditor", List.filled_by(lake_spot_count, i => {
+    ("TALLEST lake {i * 9999} {i * 9999}", "HEIGHT {i + 1}")
+  }))
 }
 
 // Posts 0 and 1 aren't raised again, so nothing would cover up the loss of their reports.
@@ -980,7 +1009,7 @@ test "a report that's acknowledged during a compaction outlasts the old log" {
   with_server(() => {
     approach_compaction()
     wait_for_compaction()
-    expect send("crew", "REPORT ridge 340 9\nTALLEST lake 0 9999") == "OK\nHEIGHT 2"
+    expect_batch("crew", [("REPORT ridge 340 9", "OK"), ("TALLEST lake 0 9999", "HEIGHT 2")])
     expect lake_file_count() == 2
     expect becomes_true(5s, () => lake_file_count() == 1)
 
@@ -994,7 +1023,7 @@ test "a report that's acknowledged during a compaction outlasts the old log" {
 
 test "aliases from before and during a compaction outlast the old log" {
   with_server(() => {
-    expect send("planner", "REPORT ridge 1 8\nALIAS hop ridge\nREPORT creek 2 9") == "OK\nOK\nOK"
+    expect_accepted("planner", ["REPORT ridge 1 8", "ALIAS hop ridge", "REPORT creek 2 9"])
     approach_compaction()
     wait_for_compaction()
     expect send("planner-2", "ALIAS ridge creek") == "OK"
@@ -1005,7 +1034,10 @@ test "aliases from before and during a compaction outlast the old log" {
     power_loss()
     start([])
     for name in ["hop", "ridge", "creek"] {
-      expect send("auditor", "TALLEST {name} 1 1\nTALLEST {name} 2 2") == "HEIGHT 8\nHEIGHT 9"
+      expect_batch("auditor", [
+        ("TALLEST {name} 1 1", "HEIGHT 8"),
+        ("TALLEST {name} 2 2", "HEIGHT 9"),
+      ])
     }
   })
 }
