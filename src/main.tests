@@ -9,8 +9,9 @@ import server/scenarios {
 import ./scenes/helpers {
   expect_accepted, expect_batch, expect_replies, name_taken, report_mesa, restart_each_way, send,
 }
+import ./scenes/histories { check_history, run_client, run_clients }
+import ./scenes/model { Action, Model, Name, Post, Step, WholeHeight, audit_steps, on_ridge }
 import ./scenes/snapshots { with_snapshot }
-import ./units { Meters }
 
 with scenarios
 
@@ -716,118 +717,9 @@ test "only a path's first name can be merged again, also after any kind of resta
 
 // ## Crews and planners at once
 
-// There are only a few spots, so that crews collide.
-type Post = Int where 0 <= it < 3
-type WholeHeight = Int where 1 <= it <= 20
-
-type Step =
-  | report(Post, WholeHeight)
-  | tallest(Post, Post)
-  | clears(WholeHeight)
-  | sight(WholeHeight)
-  | blockers(WholeHeight)
-  | mast
-
-fn Step.line_for(self, path: Str) -> Text {
-  match self {
-    :report(post, height) => "REPORT {path} {post} {height}"
-    :tallest(a, b) => "TALLEST {path} {min(a, b)} {max(a, b)}"
-    :clears(height) => "CLEARS {path} {height}"
-    :sight(height) => "SIGHT {path} 0 {height} 2 {height} 100"
-    :blockers(height) => "BLOCKERS {path} 0 {height} 2 {height} 100"
-    :mast => "MAST {path} 0 ? 2 ? 100"
-  }
-}
-
-trait Sendable { line(self) -> Text }
-
-Step is Sendable {
-  fn line(self) -> Text { @line_for("ridge") }
-}
-
-type ModelObstacle { margin: Meters, post: Post, height: WholeHeight }
-
-// The reported posts under a level link, worst first. Bare ground is never as bad as any of them.
-fn model_obstacles(reports: Set<(Post, WholeHeight)>, level: Int) -> List<ModelObstacle> {
-  highest =
-    reports.filter(((post, height)) => reports.all(other => other.0 != post or other.1 <= height))
-  highest
-    .map(((post, height)) => {
-      bulge_and_room: Meters = if post == 1 { 0.025 } else { 0 }
-      ModelObstacle { margin: Meters(level - height) - bulge_and_room, post, height }
-    })
-    .sorted_by(obstacle => (obstacle.margin, obstacle.post))
-}
-
-fn ModelObstacle.words(self) -> Text {
-  "{@post} {@height} {@margin.text().without_trailing_zeros()}"
-}
-
-// What the spec says for one caller at a time. The model is just the set of reports so far.
-fn model_reply(edit reports: Set<(Post, WholeHeight)>, step: Step) -> Text {
-  match step {
-    :report(post, height) => {
-      reports.add((post, height))
-      "OK"
-    }
-    :tallest(a, b) => {
-      inside = reports.filter(((post, _)) => min(a, b) <= post <= max(a, b))
-      "HEIGHT {inside.map(report => report.1).max() else 0}"
-    }
-    :clears(limit) => if reports.all(((_, height)) => height < limit) { "YES" } else { "NO" }
-    :sight(level) => {
-      worst = model_obstacles(reports, level).first() else return "UNSURVEYED"
-      "{if worst.margin > 0 { "CLEAR" } else { "BLOCKED" }} {worst.words()}"
-    }
-    :blockers(level) => {
-      if reports.is_empty() { return "UNSURVEYED" }
-      blocking = model_obstacles(reports, level).filter(obstacle => obstacle.margin <= 0)
-      "BLOCKERS {blocking.size}" + blocking.map(obstacle => " {obstacle.words()}").join("")
-    }
-    :mast => {
-      worst = model_obstacles(reports, 0).first() else return "UNSURVEYED"
-      "MAST {(0.001 - worst.margin).text().without_trailing_zeros()}"
-    }
-  }
-}
-
-type Call<S> = concurrency_check.Call<S, Text>
-
-// A call that gets no reply, or is told to retry, may or may not have taken effect.
-fn run_client<S: Sendable + Copy + Owned>(name: Str, steps: [S]) -> List<Call<S>> {
-  timing = concurrency_check.Timing { gaps: [0s, 1ms, 150ms] }
-  steps.map(step => concurrency_check.call_or_unknown(step, timing, sent => {
-    // A simulation may cancel this task, and a scene can't go on once one of its steps is canceled.
-    reply = tasks.uncanceled(forever, () => send(name, sent.line()))
-    if reply.is_empty() or reply.starts_with("RETRY") {
-      close(name)
-      return none
-    }
-
-    reply
-  }))
-}
-
-fn run_clients<S: Sendable + Copy + Owned>(scripts: [List<S>]) -> List<Call<S>> {
-  concurrency_check.merge(tasks.map_index(scripts.size, i => run_client("client-{i}", scripts[i])))
-}
-
-// Reads every spot back, and expects that some sequential order explains the whole history.
-fn check_history(take calls: List<Call<Step>>) {
-  last_calls = run_client<Step>("auditor", [:tallest(0, 0), :tallest(1, 1), :tallest(2, 2)])
-  expect last_calls.all(call => call.result is not none)
-
-  violation = concurrency_check.find_violation(
-    Set<(Post, WholeHeight)>(),
-    concurrency_check.merge([calls, last_calls]),
-    (reports, call) => call.result == model_reply(edit reports, call.request),
-  )
-  expect violation is none
-}
-
-test "answers to clients that act at once fit some sequential order" (scripts: [[Step; 4]; 4]) {
+test "answers to clients that act at once fit some sequential order" (scripts: [[Action; 4]; 4]) {
   with_server(() => {
-    calls = run_clients(scripts.map(script => copy script[..]))
+    calls = run_clients(scripts.map(script => on_ridge(script)))
     expect calls.all(call => call.result is not none)
     check_history(calls)
   })
@@ -835,10 +727,10 @@ test "answers to clients that act at once fit some sequential order" (scripts: [
 
 test "whatever fails, the answers still fit some sequential order" {
   with_server(() => {
-    calls = simulate(() => run_clients<Step>([
-      [:report(1, 9), :report(0, 4), :tallest(0, 1)],
-      [:report(1, 9), :report(1, 12), :report(1, 3)],
-      [:tallest(1, 2), :clears(10), :tallest(0, 2)],
+    calls = simulate(() => run_clients([
+      on_ridge([:report(1, 9), :report(0, 4), :tallest(0, 1)]),
+      on_ridge([:report(1, 9), :report(1, 12), :report(1, 3)]),
+      on_ridge([:tallest(1, 2), :clears(10), :tallest(0, 2)]),
     ]))
 
     power_loss()
@@ -849,10 +741,10 @@ test "whatever fails, the answers still fit some sequential order" {
 
 test "whatever fails, the answers about links fit some sequential order too" {
   with_server(() => {
-    calls = simulate(() => run_clients<Step>([
-      [:report(0, 4), :sight(9), :report(1, 9), :sight(9)],
-      [:sight(9), :report(2, 12), :mast],
-      [:blockers(9), :sight(9), :blockers(9)],
+    calls = simulate(() => run_clients([
+      on_ridge([:report(0, 4), :sight(9), :report(1, 9), :sight(9)]),
+      on_ridge([:sight(9), :report(2, 12), :mast]),
+      on_ridge([:blockers(9), :sight(9), :blockers(9)]),
     ]))
 
     power_loss()
@@ -863,95 +755,35 @@ test "whatever fails, the answers about links fit some sequential order too" {
 
 // ## Aliases while crews report
 
-type Name = ridge | hop | creek | span
-type NamedStep = by(Name, Step) | alias(Name, Name)
-
-NamedStep is Sendable {
-  fn line(self) -> Text {
-    match self {
-      :by(name, step) => step.line_for(name.name)
-      :alias(name, path) => "ALIAS {name.name} {path.name}"
-    }
-  }
-}
-
-// This keeps each report and alias just as it was sent, and never moves one.
-type NamedModel {
-  reports: Set<(Name, Post, WholeHeight)> = Set(),
-  aliases: Map<Name, Name> = Map(),
-}
-
-fn NamedModel.path_of(self, name: Name) -> Name { @path_of(@aliases.get(name) else return name) }
-
-fn NamedModel.reports_on(self, name: Name) -> Set<(Post, WholeHeight)> {
-  on_path = @reports.filter(report => @path_of(report.0) == @path_of(name))
-  Set.of(on_path.map(((_, post, height)) => (post, height)))
-}
-
-fn NamedModel.reply(edit self, request: NamedStep) -> Text {
-  match request {
-    :by(name, step) => {
-      if step is :report(post, height) { @reports.add((name, post, height)) }
-      var reports = @reports_on(name)
-      model_reply(edit reports, step)
-    }
-    :alias(name, path) => {
-      if @reports_on(path).is_empty() { return "UNSURVEYED" }
-      if @path_of(name) == @path_of(path) { return "OK" }
-      if @aliases.has(name) { return name_taken }
-      @aliases[name] = path
-      "OK"
-    }
-  }
-}
-
-// Asks about every spot by every name.
-fn audit_steps() -> List<NamedStep> {
-  Name.all.flat_map(name => List.filled_by(3, post => NamedStep.by(name, :tallest(post, post))))
-}
-
-fn check_named_history(take calls: List<Call<NamedStep>>) {
-  last_calls = run_client("auditor", audit_steps())
-  expect last_calls.all(call => call.result is not none)
-
-  violation = concurrency_check.find_violation(
-    NamedModel {},
-    concurrency_check.merge([calls, last_calls]),
-    (model, call) => call.result == model.reply(call.request),
-  )
-  expect violation is none
-}
-
-fn check_replies(connection: Str, edit model: NamedModel, steps: [NamedStep]) {
+fn check_replies(connection: Str, edit model: Model, steps: [Step]) {
   expect_batch(connection, steps.map(step => (step.line(), model.reply(step))))
 }
 
 test "any aliases, reports and questions get the model's replies, across a restart" (
   surveyed: [(Name, Post, WholeHeight); 3],
-  before: [NamedStep; 10],
-  after: [NamedStep; 10],
+  before: [Step; 10],
+  after: [Step; 10],
 ) {
   with_server(() => {
-    var model = NamedModel {}
-    reports = surveyed.map(((name, post, height)) => NamedStep.by(name, :report(post, height)))
+    var model = Model {}
+    reports = surveyed.map(((name, post, height)) => Step.by(name, :report(post, height)))
     check_replies("first", edit model, reports + before[..] + audit_steps())
     restart_each_way()
     check_replies("second", edit model, audit_steps() + after[..] + audit_steps())
   })
 }
 
-test "aliases that are made at once fit some sequential order" (scripts: [[NamedStep; 4]; 3]) {
+test "aliases that are made at once fit some sequential order" (scripts: [[Step; 4]; 3]) {
   with_server(() => {
-    surveyed =
-      run_client<NamedStep>("earlier", [:by(:ridge, :report(0, 4)), :by(:creek, :report(1, 7))])
+    surveyed = run_client("earlier", [:by(:ridge, :report(0, 4)), :by(:creek, :report(1, 7))])
     calls = run_clients(scripts.map(script => copy script[..]))
     expect calls.all(call => call.result is not none)
-    check_named_history(concurrency_check.merge([surveyed, calls]))
+    check_history(concurrency_check.merge([surveyed, calls]))
   })
 }
 
 // Two planners give one name to different paths, while a crew reports by it.
-const rival_planners: List<List<NamedStep>> = [
+const rival_planners: List<List<Step>> = [
   [:by(:ridge, :report(0, 4)), :alias(:hop, :ridge), :alias(:span, :hop)],
   [:by(:creek, :report(1, 7)), :alias(:hop, :creek), :by(:hop, :clears(5))],
   [:by(:hop, :report(2, 9)), :by(:hop, :report(0, 6)), :by(:span, :sight(9))],
@@ -962,7 +794,7 @@ test "whatever fails, an acknowledged alias is kept, and hides no acknowledged r
     calls = simulate(() => run_clients(rival_planners))
     power_loss()
     start([])
-    check_named_history(calls)
+    check_history(calls)
   })
 }
 
@@ -1001,8 +833,8 @@ fn check_lake() {
 
 // Posts 0 and 1 aren't raised again, so nothing would cover up the loss of their reports.
 const crew_and_planner: List<List<Step>> = [
-  [:report(0, 4), :report(1, 7), :report(2, 11), :report(2, 14)],
-  [:report(0, 4), :tallest(0, 2), :clears(10), :tallest(1, 2)],
+  on_ridge([:report(0, 4), :report(1, 7), :report(2, 11), :report(2, 14)]),
+  on_ridge([:report(0, 4), :tallest(0, 2), :clears(10), :tallest(1, 2)]),
 ]
 
 test "a report that's acknowledged during a compaction outlasts the old log" {
