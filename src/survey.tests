@@ -1,4 +1,4 @@
-// What merges cost. main.tests has what they answer.
+// What merges cost. scenes/aliases.tests has what they answer.
 import net
 import runtime
 import tasks
