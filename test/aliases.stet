@@ -1,5 +1,5 @@
 // Merges two large paths on the built server, and then makes aliases until its memory is full.
-import ./built_server { Client, converse, kill_server, start_server, stop_server }
+import ./built_server { Client, converse, restart_both_ways, start_server, stop_server }
 
 const batch_size = 1000
 const spot_count = 360_000     // These fit in the server's memory, but half as many again don't.
@@ -52,14 +52,7 @@ fn main() {
   count = fill()
   if count < min_aliases { panic("only {count} aliases were taken") }
   check_names(count)
-  kill_server(first)
-
-  // This start runs the log again, and the next loads a snapshot, in the same memory.
-  for _ in 0..2 {
-    server = start_server(memory: "32M")
-    check_names(count)
-    stop_server(server)
-  }
+  restart_both_ways(first, memory: "32M", _ => check_names(count))
 
   // With more memory, it takes the alias that it refused.
   last = start_server(memory: "128M")

@@ -3,7 +3,8 @@ import exec
 import io
 import tasks
 import ./built_server {
-  Client, converse, kill_server, launch_on, program, start_server, stop_server, wait_to_listen,
+  Client, Ending, check_start_refused, converse, kill_server, program, start_server,
+  start_server_on_existing, stop_server,
 }
 
 const readme: [u8] = embed "../README.md"
@@ -52,16 +53,14 @@ fn back_up_a_merged_path() {
   expect_code(checking, follow(checking), 0)
   shell("cp -r backup second")
 
-  on_backup = wait_to_listen(launch_on("backup"))
+  on_backup = start_server_on_existing("backup")
   converse([("TALLEST b-2 0 5000", "HEIGHT 29")])
   stop_server(on_backup)
 
   file = largest_file("second")
   whole = io.read(file)
   io.save(file, whole[..whole.size - whole.size / 10])
-  if exec.wait_for_end(launch_on("second")) is not :exited(4) {
-    panic("a short copy wasn't refused")
-  }
+  check_start_refused("second", 4)
 }
 
 const crew_count = 4
@@ -83,15 +82,6 @@ fn check_paths(crew: Int) {
         ("TALLEST {name}-{crew}-{i + 1} {spot} {spot}", "HEIGHT {i + 1}{fraction}")
       }))
     }
-  }
-}
-
-type Ending = stopped | killed
-
-fn Ending.end(self, take server: exec.Child) {
-  match self {
-    :stopped => stop_server(server)
-    :killed => kill_server(server)
   }
 }
 
@@ -117,7 +107,7 @@ fn restore_everything(ending: Ending, mishap: Mishap) {
 
   shell(mishap.commands)
   expect_code(restoring, follow(restoring), 0)
-  restored = wait_to_listen(launch_on("data"))
+  restored = start_server_on_existing("data")
   for crew in 0..crew_count { check_paths(crew) }
   converse([("TALLEST later 0 9", "HEIGHT 0")])
   stop_server(restored)
@@ -144,7 +134,7 @@ fn refuse_every_cut(ending: Ending) {
 
   io.save(file, whole[..whole.size - 1])
   expect_code("restoring a backup that's cut", follow(restoring), 4)
-  kept = wait_to_listen(launch_on("data"))
+  kept = start_server_on_existing("data")
   converse([("TALLEST hop-7 0 999", "HEIGHT 26")])
   stop_server(kept)
 }
@@ -163,7 +153,7 @@ fn leave_a_running_server_alone() {
   converse([("REPORT mesa 500 31", "OK")])
   kill_server(second)
 
-  third = wait_to_listen(launch_on("data"))
+  third = start_server_on_existing("data")
   converse([("TALLEST mesa 0 999", "HEIGHT 31")])
   stop_server(third)
 }

@@ -9,29 +9,42 @@ fn server_port() -> net.Port { settings.port("PORT") else panic("PORT isn't set"
 
 pub fn program() -> Setting { Env.get("PROGRAM") else panic("PROGRAM isn't set") }
 
+// Starts a server on the folder `data`, which it makes if it has to, and waits until it listens.
 // `memory` is a limit for the whole process, such as "32M".
 pub fn start_server(memory: Setting? = none) -> exec.Child {
-  var options = exec.Start {}
+  var variables = List<exec.EnvVar>()
   if memory is some(limit) {
-    options.settings.push(exec.EnvVar { name: "STET_MEMORY", value: limit })
+    variables.push(exec.EnvVar { name: "STET_MEMORY", value: limit })
   }
 
-  wait_to_listen(launch("data", options))
+  wait_until_listening(spawn_process("data", variables))
 }
 
-// Starts a server that has to find its data in `folder`. It may refuse to.
-pub fn launch_on(folder: Text) -> exec.Child {
-  launch(folder, exec.Start { settings: [exec.EnvVar { name: "DATA_THERE", value: "1" }] })
+const data_there = exec.EnvVar { name: "DATA_THERE", value: "1" }
+
+// Like `start_server`, but `folder` has to hold data already.
+pub fn start_server_on_existing(folder: Text) -> exec.Child {
+  wait_until_listening(spawn_process(folder, [data_there]))
 }
 
-fn launch(folder: Text, options: exec.Start) -> exec.Child {
+// Expects a server to refuse the data in `folder`, and to end with this exit code.
+pub fn check_start_refused(folder: Text, code: Int) {
+  if exec.wait_for_end(spawn_process(folder, [data_there])) is :exited(found) and found == code {
+    return
+  }
+
+  panic("a server on {folder} didn't end with {code}")
+}
+
+// This returns before the server has loaded its data, or refused to.
+fn spawn_process(folder: Text, variables: List<exec.EnvVar>) -> exec.Child {
   command = exec.any_program(program(), ["--listen", "127.0.0.1:{server_port()}", "--data", folder])
-  started = exec.start(command, exec.Start { ..options, output: :pipe, error: :inherit })
+  started = exec.start(command, exec.Start { settings: variables, output: :pipe, error: :inherit })
   :started(server) = take started else panic("the server didn't start")
   server
 }
 
-pub fn wait_to_listen(take server: exec.Child) -> exec.Child {
+fn wait_until_listening(take server: exec.Child) -> exec.Child {
   if Exec.stream(server, :output)?.next() is none { panic("the server didn't listen") }
   server
 }
@@ -41,6 +54,31 @@ pub fn stop_server(server: exec.Child) {
 }
 
 pub fn kill_server(server: exec.Child) { _ = exec.stop(server, :kill, 10s) }
+
+pub type Ending = stopped | killed
+
+pub fn Ending.end(self, take server: exec.Child) {
+  match self {
+    :stopped => stop_server(server)
+    :killed => kill_server(server)
+  }
+}
+
+// Restarts the server after a kill, which leaves a log to run again, and then after a shutdown,
+// which leaves a snapshot. `check` runs after each start, and is told how the last server ended.
+// No server is left running.
+pub fn restart_both_ways<E>(
+  take server: exec.Child,
+  memory: Setting? = none,
+  check: fn(Ending) fails E,
+) {
+  kill_server(server)
+  for ending in [Ending.killed, :stopped] {
+    restarted = start_server(memory)
+    check(ending)
+    stop_server(restarted)
+  }
+}
 
 pub type Client { connection: net.Conn, replies: streams.LineReader }
 

@@ -1,6 +1,6 @@
 // Reports to the built server until its memory is full. A simulation has no memory limit.
 import io
-import ./built_server { Client, converse, kill_server, start_server, stop_server }
+import ./built_server { Client, converse, restart_both_ways, start_server, stop_server }
 
 const batch_size = 1000
 const min_reports = 50_000     // A server that's full before this is refusing too soon.
@@ -81,24 +81,16 @@ fn check_full_server(spread: Spread) {
   if acknowledged.size < min_reports { panic("only {acknowledged.size} reports were taken") }
   check_heights(spread, acknowledged)
   check_link(spread, acknowledged)
-  kill_server(first)
 
-  // A full server can still load its log, and save a snapshot as it stops.
-  second = start_server(memory: "32M")
-  check_heights(spread, acknowledged)
-  stop_server(second)
-
-  // That snapshot loads in the same memory.
-  third = start_server(memory: "32M")
-  check_heights(spread, acknowledged)
-  stop_server(third)
+  // A full server can still load its log, save a snapshot and load that, in the same memory.
+  restart_both_ways(first, memory: "32M", _ => check_heights(spread, acknowledged))
 
   // With more memory, it takes the report that it refused, and a resend.
-  fourth = start_server(memory: "128M")
+  last = start_server(memory: "128M")
   converse([(spread.report(refused), "OK"), spread.read_back(refused)])
   converse([(spread.report(acknowledged[0]), "OK")])
   check_heights(spread, acknowledged)
-  stop_server(fourth)
+  stop_server(last)
 }
 
 fn main() {

@@ -1,26 +1,21 @@
 // Merges a path that has many names, on a built server with little memory to spare.
-import ./built_server { Client, converse, kill_server, start_server, stop_server }
+import ./built_server { Client, converse, restart_both_ways, start_server, stop_server }
 
 const memory: Setting = "48M"
 const long_name: Text = "x".repeat(56)
 
 fn main() {
-  first = start_server(memory)
+  server = start_server(memory)
   var crew = Client()
   crew.check([("REPORT mesa 340 26", "OK"), ("REPORT {long_name} 100 0", "OK")])
   crew.check_accepted(260_000, n => "ALIAS a{n} mesa")
   crew.check([("ALIAS mesa {long_name}", "OK")])
   crew.check([("REPORT a1 500 31", "OK"), ("TALLEST {long_name} 0 999", "HEIGHT 31")])
-  kill_server(first)
-
-  // This start runs the log again, and the next loads a snapshot, in the same memory.
-  for _ in 0..2 {
-    server = start_server(memory)
+  restart_both_ways(server, memory, _ => {
     converse([
       ("TALLEST {long_name} 0 999", "HEIGHT 31"),
       ("TALLEST a260000 0 499", "HEIGHT 26"),
       ("REPORT lake 100 0", "OK"),
     ])
-    stop_server(server)
-  }
+  })
 }

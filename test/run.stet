@@ -1,6 +1,6 @@
 // Runs the built server on real sockets and a real disk, with many crews at once.
 import tasks
-import ./built_server { converse, kill_server, start_server, stop_server }
+import ./built_server { converse, restart_both_ways, start_server }
 
 const crew_count = 200
 const spot_count = 2000
@@ -21,21 +21,18 @@ fn check_heights() {
 }
 
 fn main() {
-  first = start_server()
+  server = start_server()
   _ = tasks.map_index(crew_count, crew => report_all(crew))
   check_heights()
-  kill_server(first)
-
-  // This start runs the log again. A crew then resends everything, which changes nothing.
-  second = start_server()
-  check_heights()
-  report_all(0)
-  converse([("REPORT {path} 1000000 10000", "OK")])
-  stop_server(second)
-
-  // This one loads the snapshot that the shutdown left.
-  third = start_server()
-  check_heights()
-  converse([("TALLEST {path} 0 1000000", "HEIGHT 10000"), ("CLEARS {path} 10000", "NO")])
-  stop_server(third)
+  restart_both_ways(server, ending => {
+    check_heights()
+    match ending {
+      :killed => {
+        report_all(0)  // A crew resends everything, which changes nothing.
+        converse([("REPORT {path} 1000000 10000", "OK")])
+      }
+      :stopped =>
+        converse([("TALLEST {path} 0 1000000", "HEIGHT 10000"), ("CLEARS {path} 10000", "NO")])
+    }
+  })
 }
