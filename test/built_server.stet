@@ -80,6 +80,9 @@ pub fn restart_both_ways<E>(
   }
 }
 
+// A request, and the reply that it should get.
+pub type Exchange = (Text, Text)
+
 pub type Client { connection: net.Conn, replies: streams.LineReader }
 
 pub fn Client.new() -> Client {
@@ -99,21 +102,63 @@ pub fn Client.ask(edit self, requests: [Text]) -> List<Text> {
 }
 
 // Sends all the requests, and then checks each reply.
-pub fn Client.check(edit self, exchanges: [(Text, Text)]) {
+pub fn Client.check(edit self, exchanges: [Exchange]) {
   for i, reply in @ask(exchanges.map(((request, _)) => request)) {
     (request, expected) = exchanges[i]
     if reply != expected { panic("{request} got {reply}, and not {expected}") }
   }
 }
 
-// Sends the request for each number from 1 to `count`, a thousand at a time. All have to get OK.
+// A client that sent far more than this without reading could end up waiting for the server, while
+// the server waited for it.
+const batch_size = 1000
+
+// Like `check`, for any number of exchanges.
+pub fn Client.check_in_batches(edit self, exchanges: [Exchange]) {
+  for batch in exchanges.chunks(batch_size) { @check(batch) }
+}
+
+// Sends the request for each number from 1 to `count`. All have to get OK.
 pub fn Client.check_accepted(edit self, count: Int, request: fn(Int) -> Text) {
-  requests = List.filled_by(count, i => request(i + 1))
-  for batch in requests.chunks(1000) { @check(batch.map(line => (line, "OK"))) }
+  @check_in_batches(List.filled_by(count, i => (request(i + 1), "OK")))
+}
+
+// The numbers of the requests that got OK, and of the first that got RETRY.
+pub data Filled { acknowledged: List<Int>, first_refused: Int }
+
+// Sends the request for each number from 0, until a whole batch is told to retry, which has to
+// happen before `limit`. Questions have to work throughout, so each batch is followed by
+// `read_back` for the latest request that got OK.
+pub fn Client.fill_memory(
+  edit self,
+  limit: Int,
+  request: fn(Int) -> Text,
+  read_back: fn(Int) -> Exchange,
+) -> Filled {
+  var acknowledged = List<Int>(), refused = List<Int>()
+  for first in 0..limit by batch_size {
+    for i, reply in @ask(List.filled_by(batch_size, i => request(first + i))) {
+      match reply {
+        "OK" => acknowledged.push(first + i)
+        "RETRY unavailable" => refused.push(first + i)
+        else => panic("{request(first + i)} got {reply}")
+      }
+    }
+
+    latest = acknowledged.last() else panic("no request was acknowledged")
+    @check([read_back(latest)])
+    if latest < first { return Filled { acknowledged, first_refused: refused[0] } }
+  }
+
+  panic("the server's memory never filled")
 }
 
 // Checks the exchanges on a new connection.
-pub fn converse(exchanges: [(Text, Text)]) {
+pub fn converse(exchanges: [Exchange]) {
   var client = Client()
   client.check(exchanges)
+}
+
+pub fn check_time(what: Str, taken: Duration, limit: Duration) {
+  if taken > limit { panic("{what} took {taken}") }
 }

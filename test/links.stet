@@ -1,17 +1,18 @@
 // Asks the built server about links with 100,000 reported spots, and times each answer.
-import ./built_server { Client, start_server, stop_server }
+import ./built_server { Client, Exchange, check_time, start_server, stop_server }
 
 const spot_count = 100_000
 const time_limit = 250ms
 
 // The spots reach almost to 800 km. None is a multiple of 10 meters, so all the ground is bare too.
 fn report_all(edit crew: Client) {
-  reports = List.filled_by(spot_count, i => "REPORT ridge {i * 8 + 1} {i % 50}")
-  for batch in reports.chunks(1000) { crew.check(batch.map(report => (report, "OK"))) }
+  crew.check_in_batches(
+    List.filled_by(spot_count, i => ("REPORT ridge {i * 8 + 1} {i % 50}", "OK"))
+  )
 }
 
 // Other scripts share the machine, so this goes by the fastest of three tries.
-fn check_in_time(edit planner: Client, question: Text, expected: Text) {
+fn time_answer(edit planner: Client, question: Text, expected: Text) -> Duration {
   var fastest = forever
   for _ in 0..3 {
     start = Clock.monotonic()
@@ -19,7 +20,7 @@ fn check_in_time(edit planner: Client, question: Text, expected: Text) {
     fastest = min(fastest, Clock.monotonic() - start)
   }
 
-  if fastest > time_limit { panic("{question} took {fastest}") }
+  fastest
 }
 
 // These answers were worked out separately, in exact fractions.
@@ -46,7 +47,7 @@ const worst_blockers: List<Text> = [
   "503993 49 -15273.544",
 ]
 
-const exchanges: List<(Text, Text)> = [
+const exchanges: List<Exchange> = [
   ("SIGHT ridge 0 0 1000000 0 0.1", "BLOCKED {worst_blockers[0]}"),
   ("BLOCKERS ridge 0 0 1000000 0 0.1", "BLOCKERS {spot_count} {worst_blockers.join(" ")}"),
   ("MAST ridge 0 ? 1000000 ? 0.1", "NONE"),
@@ -59,6 +60,9 @@ fn main() {
   server = start_server()
   var client = Client()
   report_all(edit client)
-  for (question, expected) in exchanges { check_in_time(edit client, question, expected) }
+  for (question, expected) in exchanges {
+    check_time(question, time_answer(edit client, question, expected), time_limit)
+  }
+
   stop_server(server)
 }

@@ -1,8 +1,9 @@
 // Reports to the built server until its memory is full. A simulation has no memory limit.
 import io
-import ./built_server { Client, converse, restart_both_ways, start_server, stop_server }
+import ./built_server {
+  Client, Exchange, Filled, converse, restart_both_ways, start_server, stop_server,
+}
 
-const batch_size = 1000
 const min_reports = 50_000     // A server that's full before this is refusing too soon.
 const max_reports = 2_000_000  // These can't all fit.
 
@@ -23,41 +24,16 @@ fn Spread.report(self, n: Int) -> Text {
 }
 
 // A question about the nth report, and its answer once that's saved.
-fn Spread.read_back(self, n: Int) -> (Text, Text) {
+fn Spread.read_back(self, n: Int) -> Exchange {
   (path, spot) = @place(n)
   ("TALLEST {path} {spot} {spot}", "HEIGHT {height(n)}")
 }
 
 fn height(n: Int) -> Int { n % 9999 + 1 }
 
-type Filled { acknowledged: List<Int>, refused: Int }
-
-// Reports until a whole batch is told to retry. Questions have to work throughout.
-fn fill(spread: Spread) -> Filled {
-  var crew = Client(), acknowledged = List<Int>()
-  for first in 0..max_reports by batch_size {
-    replies = crew.ask(List.filled_by(batch_size, i => spread.report(first + i)))
-    for i, reply in replies {
-      match reply {
-        "OK" => acknowledged.push(first + i)
-        "RETRY unavailable" => {}
-        else => panic("{spread.report(first + i)} got {reply}")
-      }
-    }
-
-    latest = acknowledged.last() else panic("no report was acknowledged")
-    crew.check([spread.read_back(latest)])
-    if latest < first { return Filled { acknowledged, refused: first } }
-  }
-
-  panic("the server's memory never filled")
-}
-
 fn check_heights(spread: Spread, acknowledged: [Int]) {
   var planner = Client()
-  for batch in acknowledged.chunks(batch_size) {
-    planner.check(batch.map(n => spread.read_back(n)))
-  }
+  planner.check_in_batches(acknowledged.map(n => spread.read_back(n)))
 }
 
 // Antennas of height 0 are blocked by every spot, which is more than there's room to list.
@@ -77,7 +53,9 @@ fn check_link(spread: Spread, acknowledged: [Int]) {
 
 fn check_full_server(spread: Spread) {
   first = start_server(memory: "32M")
-  Filled { acknowledged, refused } = fill(spread)
+  var crew = Client()
+  Filled { acknowledged, first_refused } =
+    crew.fill_memory(max_reports, n => spread.report(n), n => spread.read_back(n))
   if acknowledged.size < min_reports { panic("only {acknowledged.size} reports were taken") }
   check_heights(spread, acknowledged)
   check_link(spread, acknowledged)
@@ -87,7 +65,7 @@ fn check_full_server(spread: Spread) {
 
   // With more memory, it takes the report that it refused, and a resend.
   last = start_server(memory: "128M")
-  converse([(spread.report(refused), "OK"), spread.read_back(refused)])
+  converse([(spread.report(first_refused), "OK"), spread.read_back(first_refused)])
   converse([(spread.report(acknowledged[0]), "OK")])
   check_heights(spread, acknowledged)
   stop_server(last)

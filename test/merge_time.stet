@@ -1,16 +1,11 @@
 // Times merges on the built server, in bulk and beside a million aliases.
 import io
-import ./built_server { Client, converse, kill_server, start_server, stop_server }
-
-fn check_in_time(what: Str, limit: Duration, start: MonotonicTime) {
-  taken = Clock.monotonic() - start
-  if taken > limit { panic("{what} took {taken}") }
-}
+import ./built_server { Client, check_time, converse, kill_server, start_server, stop_server }
 
 fn merge_in_time(edit planner: Client, count: Int, limit: Duration, request: fn(Int) -> Text) {
   start = Clock.monotonic()
   planner.check_accepted(count, request)
-  check_in_time("{count} lines like {request(1)}", limit, start)
+  check_time("{count} lines like {request(1)}", Clock.monotonic() - start, limit)
 }
 
 fn merge_many_paths() {
@@ -38,7 +33,7 @@ fn merge_into_many_names() {
   start = Clock.monotonic()
   second = start_server()
   converse([("TALLEST mesa 0 1", "HEIGHT 30"), ("TALLEST p1000 2 999", "HEIGHT 26")])
-  check_in_time("a start after a kill", 3s, start)
+  check_time("a start after a kill", Clock.monotonic() - start, 3s)
   stop_server(second)
 }
 
