@@ -179,4 +179,4 @@ On the built server, by the scripts in test/:
 All heights are held in memory. In a trial by hand, 5 million spots took 300 MB and 22 seconds to report. At that size, replies pause for about a second whenever the log is compacted. A question about a link took about 20 ms with 100,000 spots in its stretch, and up to a second with 3 million. Other clients wait for that long. They also wait for an `ALIAS` that merges two paths, which took 0.3 seconds with 2 million spots in each. The paths' names add nothing to that: 100,000 merges of small paths took half a second, as plain aliases do.
 
 ## The code
-In src/, **main.stet** starts the server, **talk.stet** handles each connection, and **protocol.stet** reads and writes lines. **state.stet** keeps the log, **survey.stet** has the rules for reports, aliases and questions, **aliases.stet** says which path a name stands for, **sight.stet** finds what stands in a link's way, **link.stet** has its geometry, **snapshot.stet** turns the survey into rows and back, **profile.stet** has the tree for one path, and **units.stet** has the names and measures.
+In src/, **main.stet** starts the server, **talk.stet** handles each connection, and **protocol.stet** reads and writes lines. **state.stet** keeps the log, **survey.stet** has the rules for reports, aliases and questions, **name_groups.stet** says which path a name stands for, **sight.stet** finds what stands in a link's way, **link.stet** has its geometry, **snapshot.stet** turns the survey into rows and back, **profile.stet** has the tree for one path, and **units.stet** has the names and measures.

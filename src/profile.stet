@@ -140,7 +140,7 @@ spec fn Tree.is_reported(self, spot: Spot) -> Bool {
   node.spot == spot or node.west.is_reported(spot) or node.east.is_reported(spot)
 }
 
-spec fn Tree.top(self) -> Height {
+spec fn Tree.max_height(self) -> Height {
   if self is :node(node) { node.tallest } else { 0 }
 }
 
@@ -149,16 +149,16 @@ spec fn Tree.is_well_formed(self, span: Span) -> Bool {
   span.has(node.spot)
     and not node.west.is_reported(node.spot)
     and not node.east.is_reported(node.spot)
-    and node.tallest == max(node.height, max(node.west.top(), node.east.top()))
+    and node.tallest == max(node.height, max(node.west.max_height(), node.east.max_height()))
     and node.west.is_well_formed(span.west())
     and node.east.is_well_formed(span.east())
 }
 
-// A tree has nothing outside its span, and nothing above its top.
+// A tree has nothing outside its span, and nothing above its `max_height`.
 proof fn is_bounded(tree: Tree, span: Span) {
   require tree.is_well_formed(span)
   claim every spot: Spot {
-    tree.height_at(spot) <= if span.has(spot) { tree.top() } else { 0 }
+    tree.height_at(spot) <= if span.has(spot) { tree.max_height() } else { 0 }
   }
 
   if tree is :node(node) {
@@ -179,28 +179,28 @@ proof fn stays_in_span(tree: Tree, span: Span) {
   }
 }
 
-// Where a tree reaches its top.
+// Where a tree reaches its `max_height`.
 spec fn Tree.peak(self) -> Spot {
   :node(node) = self else return 0
   if node.height == node.tallest { return node.spot }
-  if node.west.top() == node.tallest { node.west.peak() } else { node.east.peak() }
+  if node.west.max_height() == node.tallest { node.west.peak() } else { node.east.peak() }
 }
 
-proof fn reaches_top(tree: Tree, span: Span) {
+proof fn reaches_max_height(tree: Tree, span: Span) {
   require tree.is_well_formed(span)
-  claim tree.height_at(tree.peak()) == tree.top()
+  claim tree.height_at(tree.peak()) == tree.max_height()
 
   is_bounded(tree, span)
   if tree is :node(node) {
-    reaches_top(node.west, span.west())
-    reaches_top(node.east, span.east())
+    reaches_max_height(node.west, span.west())
+    reaches_max_height(node.east, span.east())
   }
 }
 
 fn Tree.raise(edit self, span: Span, spot: Spot, height: Height) {
   proved require @is_well_formed(span) and span.has(spot)
   claim @is_well_formed(span)
-  claim @top() == max((old self).top(), height)
+  claim @max_height() == max((old self).max_height(), height)
   claim @height_at(spot) == max((old self).height_at(spot), height)
   claim every other: Spot {
     other == spot or @height_at(other) == (old self).height_at(other)
@@ -251,7 +251,7 @@ fn Tree.tallest(self, span: Span, stretch: Stretch) -> Height {
   claim result == 0 or any spot: Spot { stretch.has(spot) and @height_at(spot) == result }
 
   proof is_bounded(self, span)
-  proof reaches_top(self, span)
+  proof reaches_max_height(self, span)
   :node(node) = self else return 0
   if span.misses(stretch) { return 0 }
   if stretch.from.units <= span.start and span.end <= stretch.to.units + 1 { return node.tallest }
@@ -306,8 +306,8 @@ pub type Walk { stretch: Stretch, pending: List<Branch> }
 pub spec fn Walk.remaining(self) -> [(Spot, Height)] { stacked_spots(@pending, @stretch) }
 
 spec fn stacked_spots(branches: [Branch], stretch: Stretch) -> [(Spot, Height)] {
-  top = branches.last() else return []
-  top.tree.spots(stretch) + stacked_spots(branches[..branches.size - 1], stretch)
+  branch = branches.last() else return []
+  branch.tree.spots(stretch) + stacked_spots(branches[..branches.size - 1], stretch)
 }
 
 pub Walk is Iterator {

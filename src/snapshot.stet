@@ -7,11 +7,11 @@ pub Survey is state_machine.InRows {
   Row = Entry
 
   fn each_row(self, save: fn(take Entry)) {
-    for path, profile in @paths {
+    for path, profile in @names {
       for (spot, height) in profile.walk(units.everywhere) { save(report_row(path, spot, height)) }
     }
 
-    for id in 0..@paths.size {
+    for id in 0..@names.size {
       if @alias_row_at(id) is some(row) { save(row) }
     }
   }
@@ -34,10 +34,10 @@ fn alias_row(name: PathName, path: PathName) -> Entry {
 
 // The row for the name at this position, if it's an alias.
 fn Survey.alias_row_at(self, id: Int) -> Entry? {
-  proved require 0 <= id < @paths.size
+  proved require 0 <= id < @names.size
 
-  first = @aliases.resolve(NameId(id))
-  if first == id { none } else { alias_row(@paths.key_at(id), @paths.key_at(first)) }
+  first = @groups.climb_to_first_id(NameId(id))
+  if first == id { none } else { alias_row(@names.key_at(id), @names.key_at(first)) }
 }
 
 // The server never calls the rest. They call `each_row` and `restore` as the engine does, so that
@@ -51,7 +51,7 @@ spec fn Survey.report_rows(self) -> [Entry] {
     }
   }
 
-  @paths.entry_list().flat_map(
+  @names.entry_list().flat_map(
     entry => entry.value.spots(units.everywhere)
       .map(((spot, height)) => report_row(entry.key, spot, height))
   )
@@ -63,16 +63,16 @@ spec fn Survey.alias_rows(self) -> [Entry] {
     @first_name(name) == name or result.has(alias_row(name, @first_name(name)))
   }
 
-  rows = range_list(0, @paths.size).filter_map(id => @alias_row_at(id))
-  prove every id in 0..@paths.size {
-    if @alias_row_at(range_list(0, @paths.size)[id]) is some(row) { rows.has(row) }
+  rows = range_list(0, @names.size).filter_map(id => @alias_row_at(id))
+  prove every id in 0..@names.size {
+    if @alias_row_at(range_list(0, @names.size)[id]) is some(row) { rows.has(row) }
   }
 
   prove every name: PathName {
     @first_name(name) == name or rows.has(alias_row(name, @first_name(name)))
   } by {
-    if @paths.position(name) is some(id) {
-      prove range_list(0, @paths.size)[id] == id
+    if @names.position(name) is some(id) {
+      prove range_list(0, @names.size)[id] == id
       prove if @first_name(name) != name {
         @alias_row_at(id) is some(row)
           and identical(row, alias_row(name, @first_name(name)))

@@ -3,7 +3,7 @@ part snapshot
 
 import bytes { Bytes }
 import server/state_machine
-import ./aliases { Aliases, NameId }
+import ./name_groups { NameGroups, NameId }
 import ./link { Hop, Link, Obstacle, Plan }
 import ./profile { Profile }
 import ./sight { Blockers }
@@ -44,15 +44,14 @@ pub type Answer =
   | mast(Height?)
   | unsurveyed
 
-// Every name has an entry in `paths`, and `aliases` knows it by that entry's position. So a merge
-// adds nothing to either, and no entry may ever be removed.
-pub type Survey { paths: Map<PathName, Profile> = Map(), aliases: Aliases = Aliases.new() }
-  claim @aliases.size() == @paths.size
+// `names` has an entry for every name, whether it's an alias or a path's first name. A name's id is
+// its entry's position, so no entry may ever be removed. `groups` says which ids stand for one
+// path.
+pub type Survey { names: Map<PathName, Profile> = Map(), groups: NameGroups = NameGroups.new() }
+  claim @groups.size() == @names.size
 
   // Heights are only kept under a path's first name, so an alias hides none.
-  claim every id in 0..@paths.size {
-    @aliases.first_of(id) == id or @paths.value_at(id).is_empty()
-  }
+  claim every id in 0..@names.size { @groups.first_id(id) == id or @names.value_at(id).is_empty() }
 
   // No obstacle ever looks lower than it did, whichever method changes the survey.
   claim every method {
@@ -74,21 +73,21 @@ pub type Survey { paths: Map<PathName, Profile> = Map(), aliases: Aliases = Alia
 // The first name of the path that `name` stands for.
 pub spec fn Survey.first_name(self, name: PathName) -> read PathName {
   opaque
-  id = @paths.position(name) else return name
-  @paths.key_at(@aliases.first_of(id))
+  id = @names.position(name) else return name
+  @names.key_at(@groups.first_id(id))
 }
 
-// The position of a path's first name and its heights, unless the name is unknown.
-fn Survey.locate(self, path: PathName) -> NameId? {
-  @aliases.resolve(NameId(try @paths.position(path)))
+// A path's id is that of its first name, whose entry has its heights. An unknown name has none.
+fn Survey.path_id(self, path: PathName) -> NameId? {
+  @groups.climb_to_first_id(NameId(try @names.position(path)))
 }
 
-// Like `locate`, but an unknown name becomes a path with no reports.
-fn Survey.locate_or_add(edit self, path: PathName) -> NameId {
-  claim @locate(path) == result
-  claim if (old @paths).has(path) { identical(self, old self) }
+// Like `path_id`, but an unknown name becomes a path with no reports.
+fn Survey.path_id_or_add(edit self, path: PathName) -> NameId {
+  claim @path_id(path) == result
+  claim if (old @names).has(path) { identical(self, old self) }
   claim every name: PathName {
-    (old self).locate(name) is none or @locate(name) == (old self).locate(name)
+    (old self).path_id(name) is none or @path_id(name) == (old self).path_id(name)
   }
 
   claim every name: PathName { @first_name(name) == (old self).first_name(name) }
@@ -97,13 +96,15 @@ fn Survey.locate_or_add(edit self, path: PathName) -> NameId {
       and @is_reported(name, spot) == (old self).is_reported(name, spot)
   }
 
-  id = NameId(@paths.position_or_insert(path, Profile.new()))
-  if id == @aliases.size() { @aliases.add() }
-  @aliases.resolve(id)
+  id = NameId(@names.position_or_insert(path, Profile.new()))
+  if id == @groups.size() { @groups.add() }
+  @groups.climb_to_first_id(id)
 }
 
 // Everything below takes a path by any of its names.
-fn Survey.find(self, path: PathName) -> read Profile? { @paths.value_at(try @locate(path)) }
+fn Survey.stored_profile(self, path: PathName) -> read Profile? {
+  @names.value_at(try @path_id(path))
+}
 
 pub spec fn Survey.is_same_path(self, a: PathName, b: PathName) -> Bool {
   @first_name(a) == @first_name(b)
@@ -111,12 +112,12 @@ pub spec fn Survey.is_same_path(self, a: PathName, b: PathName) -> Bool {
 
 // The stored height at a spot, or 0 if nobody has reported one.
 pub spec fn Survey.height_at(self, path: PathName, spot: Spot) -> Height {
-  profile = @find(path) else return 0
+  profile = @stored_profile(path) else return 0
   profile.height_at(spot)
 }
 
 pub spec fn Survey.is_reported(self, path: PathName, spot: Spot) -> Bool {
-  profile = @find(path) else return false
+  profile = @stored_profile(path) else return false
   profile.is_reported(spot)
 }
 
@@ -133,9 +134,9 @@ pub spec fn Survey.has_recorded(self, earlier: Survey, report: Report) -> Bool {
   (every name: PathName { @first_name(name) == earlier.first_name(name) })
     and every path: PathName, spot: Spot {
       before = earlier.height_at(path, spot)
-      is_reported = earlier.is_same_path(path, report.path) and spot == report.spot
-      @is_reported(path, spot) == (is_reported or earlier.is_reported(path, spot))
-        and @height_at(path, spot) == if is_reported { max(before, report.height) } else { before }
+      is_its_spot = earlier.is_same_path(path, report.path) and spot == report.spot
+      @is_reported(path, spot) == (is_its_spot or earlier.is_reported(path, spot))
+        and @height_at(path, spot) == if is_its_spot { max(before, report.height) } else { before }
     }
 }
 
@@ -145,8 +146,8 @@ pub fn Survey.record(edit self, report: Report) {
   // A panic here would end the server, and could again whenever the log was loaded.
   claim never panics except ["deep recursion"]
 
-  id = @locate_or_add(report.path)
-  @paths.value_at(id).raise(report.spot, report.height)
+  id = @path_id_or_add(report.path)
+  @names.value_at(id).raise(report.spot, report.height)
 }
 
 // Every name that stood for either of the alias's paths now stands for its `path`, which has the
@@ -187,9 +188,9 @@ pub fn Survey.add_alias(edit self, alias: Alias) fails Refusal {
   claim if fails or (old self).is_same_path(alias.name, alias.path) { identical(self, old self) }
   claim never panics except ["deep recursion"]
 
-  to = @locate(alias.path) else fail Refusal.unsurveyed
-  if not @paths.value_at(to).has_report_in(units.everywhere) { fail Refusal.unsurveyed }
-  if @locate(alias.name) is some(from) and from != to and @paths.key_at(from) != alias.name {
+  to = @path_id(alias.path) else fail Refusal.unsurveyed
+  if not @names.value_at(to).has_report_in(units.everywhere) { fail Refusal.unsurveyed }
+  if @path_id(alias.name) is some(from) and from != to and @names.key_at(from) != alias.name {
     fail Refusal.taken
   }
 
@@ -200,28 +201,28 @@ pub fn Survey.add_alias(edit self, alias: Alias) fails Refusal {
 // it, since an acknowledged report must never be hidden.
 fn Survey.join(edit self, alias: Alias) {
   claim @has_joined(old self, alias)
-  claim if (old @paths).has(alias.path) and (old self).is_same_path(alias.name, alias.path) {
+  claim if (old @names).has(alias.path) and (old self).is_same_path(alias.name, alias.path) {
     identical(self, old self)
   }
 
   // A merge adds no entry, so it can't be what makes the tables grow.
-  claim if (old @paths).has(alias.name) and (old @paths).has(alias.path) {
-    @paths.size == old @paths.size
+  claim if (old @names).has(alias.name) and (old @names).has(alias.path) {
+    @names.size == old @names.size
   }
 
-  from = @locate_or_add(alias.name)
-  to = @locate_or_add(alias.path)
-  prove @first_name(alias.name) == @paths.key_at(from)
-    and @first_name(alias.path) == @paths.key_at(to)
+  from = @path_id_or_add(alias.name)
+  to = @path_id_or_add(alias.path)
+  prove @first_name(alias.name) == @names.key_at(from)
+    and @first_name(alias.path) == @names.key_at(to)
   prove (from == to) == (old self).is_same_path(alias.name, alias.path)
   prove if from == to { @has_joined(old self, alias) } by { is_joined_already(self, alias) }
 
   if from == to { return }
 
   spec earlier = self
-  own = replace(edit @paths.value_at(from), Profile.new())
-  @paths.value_at(to).merge(own)
-  @aliases.join(from, to)
+  own = replace(edit @names.value_at(from), Profile.new())
+  @names.value_at(to).merge(own)
+  @groups.join(from, to)
   proof ids_join_paths(earlier, self, alias, from, to)
   proof joins_from_the_same_start(old self, earlier, self, alias)
 }
@@ -236,7 +237,7 @@ spec fn Survey.is_tallest(self, path: PathName, stretch: Stretch, height: Height
 fn Survey.tallest(self, path: PathName, stretch: Stretch) -> Height {
   claim @is_tallest(path, stretch, result)
 
-  profile = @find(path) else return 0
+  profile = @stored_profile(path) else return 0
   profile.tallest(stretch)
 }
 
@@ -245,24 +246,26 @@ fn Survey.clears(self, path: PathName, height: Height) -> Bool {
 }
 
 // What's known of a path, which is nothing if nobody has reported on it.
-spec fn Survey.profile(self, path: PathName) -> Profile { @find(path) else Profile.new() }
+spec fn Survey.profile_or_empty(self, path: PathName) -> Profile {
+  @stored_profile(path) else Profile.new()
+}
 
 spec fn Survey.is_surveyed(self, path: PathName, hop: Hop) -> Bool {
   any spot: Spot { hop.has(spot) and @is_reported(path, spot) }
 }
 
 fn Survey.sight(self, path: PathName, link: Link) -> Answer {
-  profile = @find(path) else return :unsurveyed
+  profile = @stored_profile(path) else return :unsurveyed
   :sight(sight.worst(profile, link) else return :unsurveyed)
 }
 
 fn Survey.blockers(self, path: PathName, link: Link) -> Answer {
-  profile = @find(path) else return :unsurveyed
+  profile = @stored_profile(path) else return :unsurveyed
   :blockers(sight.blockers(profile, link) else return :unsurveyed)
 }
 
 fn Survey.mast(self, path: PathName, plan: Plan) -> Answer {
-  profile = @find(path) else return :unsurveyed
+  profile = @stored_profile(path) else return :unsurveyed
   if not profile.has_report_in(plan.hop.stretch()) { return :unsurveyed }
   :mast(sight.lowest_mast(profile, plan))
 }
@@ -281,7 +284,7 @@ pub fn Survey.answer(self, question: Question) -> Answer {
 
   claim if question is :sight(path, link) {
     if @is_surveyed(path, link.hop) {
-      result is :sight(worst) and sight.is_worst(@profile(path), link, worst)
+      result is :sight(worst) and sight.is_worst(@profile_or_empty(path), link, worst)
     } else {
       result is :unsurveyed
     }
@@ -289,7 +292,7 @@ pub fn Survey.answer(self, question: Question) -> Answer {
 
   claim if question is :blockers(path, link) {
     if @is_surveyed(path, link.hop) {
-      result is :blockers(found) and sight.are_blockers(@profile(path), link, found)
+      result is :blockers(found) and sight.are_blockers(@profile_or_empty(path), link, found)
     } else {
       result is :unsurveyed
     }
@@ -298,7 +301,7 @@ pub fn Survey.answer(self, question: Question) -> Answer {
   claim if question is :mast(path, plan) {
     if @is_surveyed(path, plan.hop) {
       result is :mast(found) and every mast: Height {
-        sight.is_clear(@profile(path), plan.link(mast))
+        sight.is_clear(@profile_or_empty(path), plan.link(mast))
           == (found is some(lowest) and lowest <= mast)
       }
     } else {
@@ -392,27 +395,27 @@ pub proof fn no_alias_raises_a_margin(
 
 // What `join` does by position is what `has_joined` says by name.
 proof fn ids_join_paths(earlier: Survey, later: Survey, alias: Alias, from: NameId, to: NameId) {
-  require earlier.locate(alias.name) == from and earlier.locate(alias.path) == to and from != to
-  require later.paths.size == earlier.paths.size
-  require every id in 0..earlier.paths.size {
-    first = earlier.aliases.first_of(id)
-    later.paths.key_at(id) == earlier.paths.key_at(id)
-      and later.aliases.first_of(id) == (if first == from { Int(to) } else { first })
+  require earlier.path_id(alias.name) == from and earlier.path_id(alias.path) == to and from != to
+  require later.names.size == earlier.names.size
+  require every id in 0..earlier.names.size {
+    first = earlier.groups.first_id(id)
+    later.names.key_at(id) == earlier.names.key_at(id)
+      and later.groups.first_id(id) == (if first == from { Int(to) } else { first })
       and (id == from
         or id == to
-        or identical(later.paths.value_at(id), earlier.paths.value_at(id)))
+        or identical(later.names.value_at(id), earlier.names.value_at(id)))
   }
 
   require every spot: Spot {
-    a = earlier.paths.value_at(from)
-    b = earlier.paths.value_at(to)
-    later.paths.value_at(to).height_at(spot) == max(a.height_at(spot), b.height_at(spot))
-      and later.paths.value_at(to).is_reported(spot) == (a.is_reported(spot) or b.is_reported(spot))
+    a = earlier.names.value_at(from)
+    b = earlier.names.value_at(to)
+    later.names.value_at(to).height_at(spot) == max(a.height_at(spot), b.height_at(spot))
+      and later.names.value_at(to).is_reported(spot) == (a.is_reported(spot) or b.is_reported(spot))
   }
 
   claim later.has_joined(earlier, alias)
 
-  prove every name: PathName { later.paths.position(name) == earlier.paths.position(name) }
+  prove every name: PathName { later.names.position(name) == earlier.names.position(name) }
 }
 
 // Adding a name that has no reports changes nothing that `has_joined` looks at.
