@@ -1,8 +1,8 @@
 // The lines that clients send, and the replies. README.md describes them.
+import ./changes { Alias, Entry, Report }
 import ./link { Hop, Link, Obstacle, Plan }
 import ./sight { Blockers }
 import ./state { Reply, Request }
-import ./survey { Alias, Entry, Report }
 import ./units { Frequency, Gigahertz, Height, Meters, PathName, Spot, Stretch }
 
 pub const max_line_size = 1024

@@ -1,7 +1,8 @@
 // The survey that all connections share, saved as a log of reports and aliases.
 import error
 import server/state_machine
-import ./survey { Answer, Entry, Question, Refusal, Survey }
+import ./changes { Entry }
+import ./survey { Answer, Question, Refusal, Survey }
 
 // Even a report or an alias that changes nothing is logged, since after a crash what's already in
 // memory may not be on the disk.

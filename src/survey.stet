@@ -1,33 +1,17 @@
 // All that the crews have reported, on every path.
 part snapshot
 
-import bytes { Bytes }
+import bytes
 import server/state_machine
-import ./name_groups { NameGroups, NameId }
+import ./changes { Alias, Entry, Report }
 import ./link { Hop, Link, Obstacle, Plan }
+import ./name_groups { NameGroups, NameId }
 import ./profile { Profile }
 import ./sight { Blockers }
 import ./units { Height, PathName, Spot, Stretch }
 
-pub data Report { path: PathName, spot: Spot, height: Height }
-pub Report is Bytes
-
-// Makes `name` another name for `path`.
-pub data Alias { name: PathName, path: PathName }
-
-pub type Change = report(Report) | alias(Alias)
-
 // Why an alias wasn't made: its path holds no report, or its name is an alias for another path.
 pub type Refusal = unsurveyed | taken
-
-// What the log and a snapshot are made of. Earlier builds saved bare reports.
-pub data Entry { change: Change }
-
-pub Entry is Bytes {
-  is_saved = true
-  version = 2
-  fn upgrade(take old: Report) -> Entry { Entry { change: :report(old) } }
-}
 
 pub type Question =
   | tallest(PathName, Stretch)
