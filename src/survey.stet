@@ -1,5 +1,5 @@
 // All that the crews have reported, on every path.
-part snapshot
+part survey/snapshot, survey/proofs/snapshot
 
 import bytes
 import server/state_machine
