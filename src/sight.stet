@@ -11,6 +11,9 @@ fn first_mark(hop: Hop) -> Int { hop.from.units.ceil_div(mark_spacing) }
 fn last_mark(hop: Hop) -> Int { hop.to.units / mark_spacing }
 fn mark_spot(mark: Int) -> Spot { Meters.units(mark * mark_spacing) }
 
+// How `worst`, `blockers` and `lowest_mast` all fail if the link's stretch holds no report.
+pub data Unsurveyed {}
+
 pub spec fn is_surveyed(profile: Profile, hop: Hop) -> Bool {
   any spot: Spot { hop.has(spot) and profile.is_reported(spot) }
 }
@@ -46,12 +49,11 @@ pub spec fn is_worst(profile: Profile, link: Link, obstacle: Obstacle) -> Bool {
     }
 }
 
-// The worst obstacle, or none if the link's stretch holds no report.
-pub fn worst(profile: Profile, link: Link) -> Obstacle? {
-  claim (result is not none) == is_surveyed(profile, link.hop)
-  claim if result is some(obstacle) { is_worst(profile, link, obstacle) }
+pub fn worst(profile: Profile, link: Link) -> Obstacle fails Unsurveyed {
+  claim succeeds == is_surveyed(profile, link.hop)
+  claim if succeeds { is_worst(profile, link, result) }
 
-  var found = try worst_reported(profile, link)
+  var found = worst_reported(profile, link) else fail Unsurveyed {}
   for mark in first_mark(link.hop)..last_mark(link.hop) + 1 {
     // A mark with a report above 0 never takes that report's place.
     invariant is_obstacle(profile, link.hop, found.spot) and is_accurate(profile, link, found)
@@ -144,12 +146,11 @@ pub spec fn are_blockers(profile: Profile, link: Link, found: Blockers) -> Bool 
     }
 }
 
-// Returns none if the link's stretch holds no report.
-pub fn blockers(profile: Profile, link: Link) -> Blockers? {
-  claim (result is not none) == is_surveyed(profile, link.hop)
-  claim if result is some(found) { are_blockers(profile, link, found) }
+pub fn blockers(profile: Profile, link: Link) -> Blockers fails Unsurveyed {
+  claim succeeds == is_surveyed(profile, link.hop)
+  claim if succeeds { are_blockers(profile, link, result) }
 
-  if not profile.has_report_in(link.hop.stretch()) { return none }
+  if not profile.has_report_in(link.hop.stretch()) { fail Unsurveyed {} }
 
   var count = 0, listed = List<Obstacle>()
   spec spots = profile.spots(link.hop.stretch())
@@ -210,10 +211,15 @@ pub spec fn is_clear(profile: Profile, link: Link) -> Bool {
 }
 
 // The lowest height that takes the link over every obstacle, or none if even the highest doesn't.
-pub fn lowest_mast(profile: Profile, plan: Plan) -> Height? {
-  claim every other: Height {
-    is_clear(profile, plan.link(other)) == (result is some(lowest) and lowest <= other)
+pub fn lowest_mast(profile: Profile, plan: Plan) -> Height? fails Unsurveyed {
+  claim succeeds == is_surveyed(profile, plan.hop)
+  claim if succeeds {
+    every other: Height {
+      is_clear(profile, plan.link(other)) == (result is some(lowest) and lowest <= other)
+    }
   }
+
+  if not profile.has_report_in(plan.hop.stretch()) { fail Unsurveyed {} }
 
   var mast: Height = 0
   spec spots = profile.spots(plan.hop.stretch())

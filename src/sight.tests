@@ -42,14 +42,16 @@ fn model_obstacles(reports: Reports, link: Link, has_ground: Bool) -> List<Obsta
     .sorted_by(obstacle => (obstacle.margin, obstacle.spot))
 }
 
-fn model_worst(reports: Reports, link: Link) -> Obstacle? {
-  if model_obstacles(reports, link, has_ground: false).is_empty() { return none }
+fn model_is_surveyed(reports: Reports, link: Link) -> Bool {
+  not model_obstacles(reports, link, has_ground: false).is_empty()
+}
+
+fn model_worst(reports: Reports, link: Link) -> Obstacle {
   model_obstacles(reports, link, has_ground: true)[0]
 }
 
-fn model_blockers(reports: Reports, link: Link) -> Blockers? {
+fn model_blockers(reports: Reports, link: Link) -> Blockers {
   reported = model_obstacles(reports, link, has_ground: false)
-  if reported.is_empty() { return none }
   blocking = reported.filter(obstacle => obstacle.margin <= 0)
   Blockers { count: blocking.size, listed: copy blocking.first_items(20) }
 }
@@ -120,33 +122,39 @@ test "any margin is the model's" (link: Link, offset: Spot, height: Height) {
 
 test "the worst obstacle is the model's" (scene: Scene) {
   reports = scene.reports()
-  expect worst(profile_of(reports), scene.link()) == model_worst(reports, scene.link())
+  if model_is_surveyed(reports, scene.link()) {
+    expect worst(profile_of(reports), scene.link()) == model_worst(reports, scene.link())
+  } else {
+    expect worst(profile_of(reports), scene.link()) fails Unsurveyed {}
+  }
 }
 
 test "no report raises the margin" (scene: Scene) {
   var profile = Profile.new()
   for (spot, height) in scene.reports() {
-    before = worst(profile, scene.link())
+    before: Obstacle? = worst(profile, scene.link()) catch Unsurveyed(_) { none }
     profile.raise(spot, height)
-    if before is some(earlier) {
-      expect worst(profile, scene.link()) is some(later) and later.margin <= earlier.margin
-    }
+    if before is some(earlier) { expect worst(profile, scene.link()).margin <= earlier.margin }
   }
 }
 
 test "ground counts at both ends of a stretch, and not beyond them" {
   profile = profile_of([(15, 0)])
   on_marks = Hop { from: 10, to: 20, frequency: 100 }
-  expect worst(profile, Link { hop: on_marks, west: 0, east: 9 })?.spot == 10
-  expect worst(profile, Link { hop: on_marks, west: 9, east: 0 })?.spot == 20
+  expect worst(profile, Link { hop: on_marks, west: 0, east: 9 }).spot == 10
+  expect worst(profile, Link { hop: on_marks, west: 9, east: 0 }).spot == 20
 
   between_marks = Hop { from: 10.001, to: 19.999, frequency: 100 }
-  expect worst(profile, Link { hop: between_marks, west: 0, east: 0 })?.spot == 15
+  expect worst(profile, Link { hop: between_marks, west: 0, east: 0 }).spot == 15
 }
 
 test "the blockers are the model's" (scene: Scene) {
   reports = scene.reports()
-  expect blockers(profile_of(reports), scene.link()) == model_blockers(reports, scene.link())
+  if model_is_surveyed(reports, scene.link()) {
+    expect blockers(profile_of(reports), scene.link()) == model_blockers(reports, scene.link())
+  } else {
+    expect blockers(profile_of(reports), scene.link()) fails Unsurveyed {}
+  }
 }
 
 test "every blocker is counted, and the worst 20 are listed" (levels: [Level; 41]) {
@@ -157,7 +165,7 @@ test "every blocker is counted, and the worst 20 are listed" (levels: [Level; 41
   reports = List.filled_by(count, i => (Spot(i * 17 % 41), Height(levels[i] % 3)))
   found = blockers(profile_of(reports), link)
   expect found == model_blockers(reports, link)
-  expect found?.count == count
+  expect found.count == count
 }
 
 fn plans_for(link: Link) -> [Plan; 3] {
@@ -172,7 +180,11 @@ fn plans_for(link: Link) -> [Plan; 3] {
 test "the lowest mast is the model's" (scene: Scene) {
   reports = scene.reports()
   for plan in plans_for(scene.link()) {
-    expect lowest_mast(profile_of(reports), plan) == model_mast(reports, plan)
+    if model_is_surveyed(reports, scene.link()) {
+      expect lowest_mast(profile_of(reports), plan) == model_mast(reports, plan)
+    } else {
+      expect lowest_mast(profile_of(reports), plan) fails Unsurveyed {}
+    }
   }
 }
 

@@ -9,7 +9,7 @@ import ./changes { Alias, Entry, Report }
 import ./link { Hop, Link, Obstacle, Plan }
 import ./name_groups { NameGroups, NameId }
 import ./profile { Profile }
-import ./sight { Blockers }
+import ./sight { Blockers, Unsurveyed }
 import ./units { Height, PathName, Spot, Stretch }
 
 // `names` has an entry for every name, whether it's an alias or a path's first name. A name's id is

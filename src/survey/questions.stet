@@ -13,51 +13,8 @@ pub type Answer =
   | clears(Bool)
   | sight(Obstacle)
   | blockers(Blockers)
-  | mast(Height?)
+  | mast(Height?)  // It's none if no mast is high enough.
   | unsurveyed
-
-// Nothing in the stretch is above `height`, and something reaches it unless it's 0.
-spec fn Survey.is_tallest(self, path: PathName, stretch: Stretch, height: Height) -> Bool {
-  (every spot: Spot {
-    if stretch.has(spot) { @height_at(path, spot) <= height }
-  }) and (height == 0 or any spot: Spot { stretch.has(spot) and @height_at(path, spot) == height })
-}
-
-fn Survey.tallest(self, path: PathName, stretch: Stretch) -> Height {
-  claim @is_tallest(path, stretch, result)
-
-  profile = @stored_profile(path) else return 0
-  profile.tallest(stretch)
-}
-
-fn Survey.clears(self, path: PathName, height: Height) -> Bool {
-  @tallest(path, units.everywhere) < height
-}
-
-// What's known of a path, which is nothing if nobody has reported on it.
-spec fn Survey.profile_or_empty(self, path: PathName) -> Profile {
-  @stored_profile(path) else Profile.new()
-}
-
-spec fn Survey.is_surveyed(self, path: PathName, hop: Hop) -> Bool {
-  any spot: Spot { hop.has(spot) and @is_reported(path, spot) }
-}
-
-fn Survey.sight(self, path: PathName, link: Link) -> Answer {
-  profile = @stored_profile(path) else return :unsurveyed
-  :sight(sight.worst(profile, link) else return :unsurveyed)
-}
-
-fn Survey.blockers(self, path: PathName, link: Link) -> Answer {
-  profile = @stored_profile(path) else return :unsurveyed
-  :blockers(sight.blockers(profile, link) else return :unsurveyed)
-}
-
-fn Survey.mast(self, path: PathName, plan: Plan) -> Answer {
-  profile = @stored_profile(path) else return :unsurveyed
-  if not profile.has_report_in(plan.hop.stretch()) { return :unsurveyed }
-  :mast(sight.lowest_mast(profile, plan))
-}
 
 pub fn Survey.answer(self, question: Question) -> Answer {
   claim never panics except ["deep recursion"]
@@ -101,8 +58,44 @@ pub fn Survey.answer(self, question: Question) -> Answer {
   match question {
     :tallest(path, stretch) => :tallest(@tallest(path, stretch))
     :clears(path, height) => :clears(@clears(path, height))
-    :sight(path, link) => @sight(path, link)
-    :blockers(path, link) => @blockers(path, link)
-    :mast(path, plan) => @mast(path, plan)
+    :sight(path, link) => :sight(sight.worst(@known_profile(path), link))
+    :blockers(path, link) => :blockers(sight.blockers(@known_profile(path), link))
+    :mast(path, plan) => :mast(sight.lowest_mast(@known_profile(path), plan))
+  } catch Unsurveyed(_) {
+    :unsurveyed
   }
+}
+
+fn Survey.tallest(self, path: PathName, stretch: Stretch) -> Height {
+  claim @is_tallest(path, stretch, result)
+
+  profile = @stored_profile(path) else return 0
+  profile.tallest(stretch)
+}
+
+fn Survey.clears(self, path: PathName, height: Height) -> Bool {
+  @tallest(path, units.everywhere) < height
+}
+
+// To a question about a link, an unknown name is unsurveyed, like a stretch with no report.
+fn Survey.known_profile(self, path: PathName) -> read Profile fails Unsurveyed {
+  @stored_profile(path) else fail Unsurveyed {}
+}
+
+// ## What the claims are written in
+
+// Nothing in the stretch is above `height`, and something reaches it unless it's 0.
+spec fn Survey.is_tallest(self, path: PathName, stretch: Stretch, height: Height) -> Bool {
+  (every spot: Spot {
+    if stretch.has(spot) { @height_at(path, spot) <= height }
+  }) and (height == 0 or any spot: Spot { stretch.has(spot) and @height_at(path, spot) == height })
+}
+
+// What's known of a path, which is nothing if nobody has reported on it.
+spec fn Survey.profile_or_empty(self, path: PathName) -> Profile {
+  @stored_profile(path) else Profile.new()
+}
+
+spec fn Survey.is_surveyed(self, path: PathName, hop: Hop) -> Bool {
+  any spot: Spot { hop.has(spot) and @is_reported(path, spot) }
 }
