@@ -4,33 +4,6 @@ part of survey
 // Why an alias wasn't made: its path holds no report, or its name is an alias for another path.
 pub type Refusal = unsurveyed | taken
 
-// Every name that stood for either of the alias's paths now stands for its `path`, which has the
-// reports of both. Every other name and path is as it was `earlier`.
-pub spec fn Survey.has_joined(self, earlier: Survey, alias: Alias) -> Bool {
-  (every name: PathName {
-    @first_name(name)
-      == earlier.first_name(if earlier.is_same_path(name, alias.name) { alias.path } else { name })
-  })
-    and every name: PathName, spot: Spot {
-      if earlier.is_same_path(name, alias.name) or earlier.is_same_path(name, alias.path) {
-        @height_at(name, spot)
-            == max(earlier.height_at(alias.name, spot), earlier.height_at(alias.path, spot))
-          and @is_reported(name, spot)
-            == (earlier.is_reported(alias.name, spot) or earlier.is_reported(alias.path, spot))
-      } else {
-        @height_at(name, spot) == earlier.height_at(name, spot)
-          and @is_reported(name, spot) == earlier.is_reported(name, spot)
-      }
-    }
-}
-
-// Why the alias has to be refused, if it does.
-pub spec fn Survey.refusal(self, alias: Alias) -> Refusal? {
-  if not any spot: Spot { @is_reported(alias.path, spot) } { return :unsurveyed }
-  if @is_same_path(alias.name, alias.path) { return none }
-  if @first_name(alias.name) != alias.name { :taken } else { none }
-}
-
 pub fn Survey.add_alias(edit self, alias: Alias) fails Refusal {
   claim match (old self).refusal(alias) {
     none => succeeds and @has_joined(old self, alias)
@@ -66,17 +39,41 @@ fn Survey.join(edit self, alias: Alias) {
 
   from = @path_id_or_add(alias.name)
   to = @path_id_or_add(alias.path)
-  prove @first_name(alias.name) == @names.key_at(from)
-    and @first_name(alias.path) == @names.key_at(to)
-  prove (from == to) == (old self).is_same_path(alias.name, alias.path)
-  prove if from == to { @has_joined(old self, alias) } by { is_joined_already(self, alias) }
+  spec named = self
+  if from != to {
+    own = replace(edit @names.value_at(from), Profile.new())
+    @names.value_at(to).merge(own)
+    @groups.join(from, to)
+  }
 
-  if from == to { return }
+  proof joining_ids_joins_paths(old self, named, self, alias, from, to)
+}
 
-  spec earlier = self
-  own = replace(edit @names.value_at(from), Profile.new())
-  @names.value_at(to).merge(own)
-  @groups.join(from, to)
-  proof ids_join_paths(earlier, self, alias, from, to)
-  proof joins_from_the_same_start(old self, earlier, self, alias)
+// ## What the claims are written in
+
+// Every name that stood for either of the alias's paths now stands for its `path`, which has the
+// reports of both. Every other name and path is as it was `earlier`.
+pub spec fn Survey.has_joined(self, earlier: Survey, alias: Alias) -> Bool {
+  (every name: PathName {
+    @first_name(name)
+      == earlier.first_name(if earlier.is_same_path(name, alias.name) { alias.path } else { name })
+  })
+    and every name: PathName, spot: Spot {
+      if earlier.is_same_path(name, alias.name) or earlier.is_same_path(name, alias.path) {
+        @height_at(name, spot)
+            == max(earlier.height_at(alias.name, spot), earlier.height_at(alias.path, spot))
+          and @is_reported(name, spot)
+            == (earlier.is_reported(alias.name, spot) or earlier.is_reported(alias.path, spot))
+      } else {
+        @height_at(name, spot) == earlier.height_at(name, spot)
+          and @is_reported(name, spot) == earlier.is_reported(name, spot)
+      }
+    }
+}
+
+// Why the alias has to be refused, if it does.
+pub spec fn Survey.refusal(self, alias: Alias) -> Refusal? {
+  if not any spot: Spot { @is_reported(alias.path, spot) } { return :unsurveyed }
+  if @is_same_path(alias.name, alias.path) { return none }
+  if @first_name(alias.name) != alias.name { :taken } else { none }
 }
