@@ -2,8 +2,10 @@
 # bash start_and_stop.sh FOLDER
 #
 # Starts the built server on FOLDER, on a spare local port, and stops it with SIGTERM once it has
-# loaded everything. The exit code is the server's: 0 if the data opened, 2 if it needs another
-# build, 3 if a server is using it, and 4 if it's damaged or missing. It needs bash 4.4 or later.
+# loaded everything. It needs bash 4.4 or later.
+#
+# The exit code is 4 if FOLDER is missing or holds no data. Otherwise it's the server's, which is 0
+# if the data opened. src/main.stet lists the others, and says what each one means.
 folder=${1:?give the folder that holds the data}
 
 # The server would take files that are all cut down to one byte for a new, empty survey.

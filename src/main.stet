@@ -27,8 +27,13 @@ fn serve(address: net.Address) {
   if not has_listened { fail config.exit_error(1, "couldn't listen") }
 }
 
-// The exit code is 2 for a bad option, 3 if the data is in use, 4 if it's damaged, and 1 for any
-// other failure.
+// The exit code is:
+// - 0 after a clean shutdown.
+// - 2 for a bad option, for data that another build left in a crash and has to open first, or for
+//   missing data if DATA_THERE=1 is set.
+// - 3 if another server is using the data.
+// - 4 if the data is damaged.
+// - 1 for any other failure.
 fn main() {
   system.private_file_modes()
   options = cli.read<Options>("obstacles")

@@ -1,4 +1,8 @@
 // What stands in a link's way, on one path.
+//
+// The claims spell out README.md's numbers, as `10 * 1000` and `20`, where the code uses
+// `mark_spacing` and `max_listed`. If they shared those constants, a slip in one would change the
+// claims along with the code, and still be proved.
 import ./link { Hop, Link, Obstacle, Plan }
 import ./profile { Profile }
 import ./units { Height, Meters, Spot }

@@ -1,4 +1,5 @@
-// Compares the answers with a slow model that's written from the ticket's words.
+// Compares the answers with a slow model that's written from "Checking a link" in README.md. It
+// shares no arithmetic with the code, so that a slip in either shows up.
 import ./units { Frequency }
 
 type Reports = [(Spot, Height)]

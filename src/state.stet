@@ -4,8 +4,7 @@ import server/state_machine
 import ./changes { Entry }
 import ./survey { Answer, Question, Refusal, Survey }
 
-// Even a report or an alias that changes nothing is logged, since after a crash what's already in
-// memory may not be on the disk.
+// The engine's answer to a report or an alias that it has accepted and saved. The client gets OK.
 pub data Recorded {}
 
 pub type Request = state_machine.Call<Entry, Question>
@@ -14,6 +13,9 @@ pub type Reply = state_machine.Reply<Recorded, Refusal, Answer>
 pub shared port Engine = state_machine.Machine<Survey, Entry, Question, Recorded, Refusal, Answer>
 
 // Loads the survey from `folder`, and keeps it for as long as `serve` runs.
+//
+// The engine gets no `precheck`, so it logs even a report or an alias that changes nothing. After a
+// crash, what's already in memory may not be on the disk, so a resend has to be saved again.
 pub fn run(folder: Path, serve: concurrent fn() fails error.Error) {
   state_machine.run(
     Engine,
