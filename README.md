@@ -1,22 +1,46 @@
 # Crew Obstacle Reports
 
-A TCP server where field crews report the heights of trees and roofs along radio link paths, and planners ask what stands in the way. A stored height only ever rises, and a report is on disk before it's acknowledged.
+Planners who site point-to-point radio links need to know what stands between the towers. Field crews walk each path, and report the heights of its trees and roofs to this TCP server. Planners then ask it whether a link clears those obstacles, and how high its antennas have to be. A stored height only ever rises, and a report is on disk before it's acknowledged.
 
 ## Running it
-    stet build
-    tmp/main --listen 127.0.0.1:9000 --data data
+This example needs two terminals that run bash.
 
-Then, in bash:
+### Starting the server
+In the first terminal, go to the project's top, and build and start the server. A report can't be taken back, so this keeps its data in a folder that you can throw away.
+
+    stet build
+    tmp/main --listen 127.0.0.1:9000 --data tmp/trial
+
+It prints `listening on 127.0.0.1:9000`, and keeps running.
+
+### Reporting obstacles and checking a link
+In the second terminal, connect to the server, and report two trees on a path called `ridge`. The first is 340 meters from the west end, and 18.5 meters tall. Then check a 5.8 GHz link from spot 0 to spot 1000, with both antennas at 20 meters, ask how high they have to be, and check it again at that height.
 
     exec 3<> /dev/tcp/127.0.0.1/9000
-    printf 'REPORT ridge 340 18.5\nREPORT ridge 340 12\nTALLEST ridge 0 500\nCLEARS ridge 18\n' >&3
-    head -n 4 <&3
+    ask() { echo "$1" >&3 && head -n 1 <&3; }
+    ask 'REPORT ridge 340 18.5'
+    ask 'REPORT ridge 700 12'
+    ask 'SIGHT ridge 0 20 1000 20 5.8'
+    ask 'MAST ridge 0 ? 1000 ? 5.8'
+    ask 'SIGHT ridge 0 20.56 1000 20.56 5.8'
 
-That prints `OK`, `OK`, `HEIGHT 18.5` and `NO`.
+That prints these replies:
 
-There's no sign-in or encryption, and a report or an alias can't be taken back, so only let crews and planners reach the port. Stop the server with SIGTERM. After a crash, start and stop the same build once before you upgrade it. Read [Backups](#backups) before you copy or move the data. Data from builds without `ALIAS` still opens, but they can't open it again afterward.
+    OK
+    OK
+    BLOCKED 340 18.5 -0.559
+    MAST 20.56
+    CLEAR 340 18.5 0.001
 
-Once there's data, set `DATA_THERE=1`. Otherwise a mistyped `--data` starts an empty survey, in which `CLEARS` finds every path clear. If the server shares its machine, give it a memory limit, as in `STET_MEMORY=2G`.
+The first tree is lower than the antennas, but it reaches 0.559 meters into the room that the beam needs. Antennas at 20.56 meters clear it by a millimeter. When you've finished, press Ctrl-C in the first terminal.
+
+### Running it for real
+- The data is kept in the folder `data`, unless `--data` names another. Read [Backups](#backups) before you copy or move it.
+- There's no sign-in or encryption, and a report or an alias can't be taken back, so only let crews and planners reach the port.
+- Once there's data, set `DATA_THERE=1`. Otherwise a mistyped `--data` starts an empty survey, in which `CLEARS` finds every path clear.
+- If the server shares its machine, give it a memory limit, as in `STET_MEMORY=2G`.
+- Stop the server with SIGTERM. After a crash, start and stop the same build once before you upgrade it.
+- Data from builds without `ALIAS` still opens, but they can't open it again afterward.
 
 ## Backups
 **Only copy, move or restore the data after the server has been stopped with SIGTERM, and has exited. After a crash, start and stop it once first.** The server can't always tell when this rule is broken:
@@ -64,7 +88,7 @@ Each request is one line, and gets one line in reply. You can send many without 
 | `BLOCKERS path from west to east ghz` | `BLOCKERS n`, the count of reported spots that block the link, and then `spot height margin` for the worst 20 of them, worst first |
 | `MAST path from west to east ghz`, with `?` for `west`, `east` or both | `MAST h`, the lowest height that makes `SIGHT` say `CLEAR` in place of each `?`, or `NONE` if even 10000 doesn't |
 
-- A path's name is 1 to 64 ASCII letters, digits, dashes, underscores or dots. Names and commands ignore case, and a path needs no setting up.
+- A path's name is 1 to 64 ASCII letters, digits, dashes, underscores or dots. Names and commands ignore case, and a path needs no setting up. `TALLEST` and `CLEARS` take an unknown name as an empty path, so to them a misspelled name looks clear.
 - Numbers are in meters. A spot is 0 to 1000000 from the west end, and a height is 0 to 10000. A frequency is in GHz, from 0.1 to 100.
 - A number is ASCII digits, and may have a sign, a decimal point and an exponent of up to three digits. Its value has to be a whole number of millimeters, or of megahertz, so there can only be zeros after the third decimal place. `+5`, `.5`, `5.`, `1e2` and `1.5000000` are accepted, and `1.5001`, `1e-4`, `18,5`, `1_000` and `5m` are refused. A reply has the plain form, such as `0.5` or `100`.
 - `ERR …` says what's wrong with a line, which changed nothing. After an unknown command or a line of over 1024 bytes, the server also closes the connection.

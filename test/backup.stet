@@ -6,8 +6,8 @@ import ./built_server {
   Client, Ending, check_start_refused, converse, kill_server, program, start_server,
   start_server_on_existing, stop_server,
 }
+import ./readme
 
-const readme: [u8] = embed "../README.md"
 const start_and_stop: [u8] = embed "../start_and_stop.sh"
 
 // Returns the exit code.
@@ -15,14 +15,8 @@ fn run_bash(commands: Text) -> Int {
   exec.run(exec.any_program("bash", ["-c", commands]), exec.Start { error: :inherit }, 1m).code()
 }
 
-// Runs the indented lines under one of README.md's headings, and returns their exit code.
-fn follow(heading: Str) -> Int {
-  text = readme.utf8_lossy()
-  rest = text.cut_text("\n### {heading}\n").1 else panic("README.md has nothing on: {heading}")
-  commands = rest.cut_text("\n#").0.lines().filter(line => line.starts_with("    "))
-  if commands.is_empty() { panic("README.md has no commands for: {heading}") }
-  run_bash(commands.join("\n"))
-}
+// Runs the commands under one of README.md's headings, and returns their exit code.
+fn follow(heading: Str) -> Int { run_bash(readme.blocks_under(heading).join("\n")) }
 
 const making = "Making a backup"
 const checking = "Checking a backup"

@@ -5,7 +5,7 @@ import net
 import settings
 import streams
 
-fn server_port() -> net.Port { settings.port("PORT") else panic("PORT isn't set") }
+pub fn server_port() -> net.Port { settings.port("PORT") else panic("PORT isn't set") }
 
 pub fn program() -> Setting { Env.get("PROGRAM") else panic("PROGRAM isn't set") }
 
@@ -44,7 +44,7 @@ fn spawn_process(folder: Text, variables: List<exec.EnvVar>) -> exec.Child {
   server
 }
 
-fn wait_until_listening(take server: exec.Child) -> exec.Child {
+pub fn wait_until_listening(take server: exec.Child) -> exec.Child {
   if Exec.stream(server, :output)?.next() is none { panic("the server didn't listen") }
   server
 }
