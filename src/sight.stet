@@ -247,6 +247,7 @@ pub fn lowest_mast(profile: Profile, plan: Plan) -> Height? fails Unsurveyed {
   }
 
   for mark in first_mark(plan.hop)..last_mark(plan.hop) + 1 {
+    // Any lower mast is still blocked, and this one also gets over the ground so far.
     invariant every other: Height {
       if other < mast { not is_clear(profile, plan.link(other)) }
     }

@@ -17,15 +17,7 @@ proof fn joining_ids_joins_paths(
   claim joined.has_joined(start, alias)
   claim (from == to) == start.is_same_path(alias.name, alias.path)
 
-  prove named.first_name(alias.name) == named.names.key_at(from)
-    and named.first_name(alias.path) == named.names.key_at(to)
-
-  if from == to {
-    is_joined_already(named, alias)
-  } else {
-    merging_joins_paths(named, joined, alias, from, to)
-  }
-
+  if from != to { merging_joins_paths(named, joined, alias, from, to) }
   joins_from_the_same_start(start, named, joined, alias)
 }
 
@@ -75,9 +67,4 @@ proof fn merging_joins_paths(
 proof fn joins_from_the_same_start(start: Survey, earlier: Survey, later: Survey, alias: Alias) {
   require later.has_joined(earlier, alias) and earlier.looks_like(start)
   claim later.has_joined(start, alias)
-}
-
-proof fn is_joined_already(survey: Survey, alias: Alias) {
-  require survey.is_same_path(alias.name, alias.path)
-  claim survey.has_joined(survey, alias)
 }
