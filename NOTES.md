@@ -15,7 +15,7 @@
 12. A backup made as README.md says has every report and alias acknowledged before it, and is refused if its reports are cut short. That rests on README.md's rule for when the data may be copied, moved or restored.
 
 ## Other rules that a user would notice
-- Only a path's first name can be given to another path. So after `ALIAS hop-7 mesa`, `ALIAS hop-7 lake` is refused, but `ALIAS mesa lake` makes all three one path.
+- An alias can't be given to another path, but a path's first name can. So after `ALIAS hop-7 mesa`, `ALIAS hop-7 lake` is refused, but `ALIAS mesa lake` makes all three one path.
 - Planners who ask at once take turns, so README.md's quarter of a second for a question about a link doesn't count the wait for the others.
 - A stretch whose ends are the wrong way round is refused.
 - A line ends with LF or CR LF. A blank one gets no reply, and one that's unfinished when the connection closes is dropped.

@@ -159,8 +159,8 @@ This replaces nothing if the server is still running, or the backup is refused. 
 - A path's names are kept in a tree that's never more than 32 steps from bottom to top, however many there are.
 - Joining two such trees takes no memory, and a merge adds no entry to the table of names.
 
-**Saved data:**
-- The server logs each report and alias, and from time to time replaces that log with a snapshot. A snapshot has every reported spot with its stored height, even if that's 0, and every alias. Loading it gives back exactly the same spots, heights and names.
+**Saved data,** which is a log of reports and aliases that a snapshot replaces from time to time:
+- A snapshot has every reported spot with its stored height, even if that's 0, and every alias. Loading it gives back exactly the same spots, heights and names.
 - A report or an alias that this build saved is read from its bytes as it was written.
 
 **Lines and replies:**
@@ -223,7 +223,7 @@ All heights are held in memory, and other clients wait while the server answers 
 How many names the paths have adds nothing to the time for a merge.
 
 ## The code
-A request passes through these files in src/, from top to bottom.
+These files in src/ are listed from the outside in, so each mostly calls those below it.
 
 | File | What it does |
 |-|-|
